@@ -1,0 +1,14 @@
+// Short ways to write programs and snippets in tests.
+import ./snippets { Line, Part }
+
+pub fn program_of(text: Str) -> List<Line> {
+  lines = text.lines()
+  List.filled_by(lines.size, at => Line { text: lines[at], origin: :starter(at + 1) })
+}
+
+pub fn snippet_lines(text: Str) -> List<Line> {
+  lines = text.lines()
+  List.filled_by(lines.size, at => Line { text: lines[at], origin: :lesson(at + 1) })
+}
+
+pub fn parts_of(text: Str) -> List<Part> { snippets.parse(snippet_lines(text)) }
