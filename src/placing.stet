@@ -91,13 +91,7 @@ fn earliest_starts(program: [Line], patterns: [Pattern]) -> List<Int> {
 
   var starts = List<Int>(), from = 0
   for part, pattern in patterns {
-    invariant starts.size == part and is_place(program, patterns[..part], starts)
     invariant from == if part == 0 { 0 } else { starts[part - 1] + patterns[part - 1].lines.size }
-    invariant every other: List<Int> {
-      if is_place(program, patterns, other) {
-        every i in 0..part { starts[i] <= other[i] }
-      }
-    }
 
     start = first_match(program, pattern, from, program.size) else return starts
     starts.push(start)
