@@ -1,0 +1,149 @@
+// Finds the steps and the snippets in a lesson's Markdown.
+import ./snippets { Line }
+
+// `start` and `end` are the range of the lesson's lines that hold it, with both fences. The margin
+// is what a list or a quote puts in front of each of them.
+pub data Snippet { lines: List<Line>, language: Text, margin: Text, start: Int, end: Int }
+
+// The lines from a heading up to the next. Only those before the first heading have no title.
+pub data Step { title: Text?, snippets: List<Snippet> = [], start: Int, end: Int }
+
+// Every step has a snippet. The sections that have none are only in `lines`.
+pub data Lesson { lines: List<Text>, steps: List<Step> }
+
+pub table Flaw   | message: Str {
+  open_block     | "this code block is never closed"
+  open_comment   | "this comment is never closed"
+  outside_margin | "this line isn't indented like the start of its code block"
+}
+
+// A flaw in the Markdown that could hide a snippet, or change what's in one.
+pub data Unreadable { flaw: Flaw, line_number: Int }
+
+pub fn parse(text: Str) -> Lesson {
+  lines: List<Text> = text.lines().map(line => copy line)
+  var steps = List<Step>(), step = Step { title: none, start: 0, end: lines.size }, at = 0
+  while at < lines.size {
+    if opening_fence(lines[at]) is some(fence) {
+      end = end_of_block(lines, at, fence)
+      if snippet_language(fence.info) is some(language) {
+        inside = lines_inside(lines, at + 1, end - 1, fence.margin)
+        step.snippets.push(Snippet {
+          lines: inside,
+          language,
+          margin: fence.margin,
+          start: at,
+          end,
+        })
+      }
+
+      at = end
+    } else if lines[at][margin_size(lines[at])..].starts_with("<!--") {
+      // The pupil never sees a comment, so a snippet inside one doesn't count.
+      size = lines[at..].find_where(line => line.contains("-->"))
+        else fail Unreadable { flaw: :open_comment, line_number: at + 1 }
+      at += size + 1
+    } else {
+      if heading_title(lines[at]) is some(title) {
+        steps.push(Step { ..step, end: at })
+        step = Step { title, start: at, end: lines.size }
+      }
+
+      at += 1
+    }
+  }
+
+  steps.push(step)
+  steps.retain(section => not section.snippets.is_empty())
+  Lesson { lines, steps }
+}
+
+fn heading_title(line: Str) -> Text? {
+  indent = line.skip(0, " ")
+  end = line.skip(indent, "#")
+  if indent > 3 or end - indent is not 1..=6 { return none }
+  if line.get(end) is some(next) and not next.is_space() { return none }
+  line[end..].trim()
+}
+
+data Fence { margin: Text, bar: Text, info: Text }
+
+fn opening_fence(line: Str) -> Fence? {
+  start = margin_size(line)
+  end = bar_end(line, start)
+  info = line[end..].trim()
+  if end - start < 3 or line[start] == '`' and info.has('`') { return none }
+
+  // A list's bullet or number is only on its first line.
+  var margin = ""
+  for c in line[..start].chars {
+    margin.push_char(if c is '>' | '\t' { c } else { ' ' })
+  }
+
+  Fence { margin, bar: line[start..end], info }
+}
+
+const indent_or_quote = ascii_set(" \t>")
+const digits = ascii_set("0123456789")
+
+// Counts the bytes of indentation, quote marks, bullets and list numbers that begin a line.
+fn margin_size(line: Str) -> Int {
+  var size = line.skip(0, indent_or_quote)
+  loop {
+    at = line.skip(size, digits)
+    mark = line.get(at) else return size
+    is_item = if at == size { mark is '-' | '+' | '*' } else { mark is '.' | ')' }
+    if not is_item or line.get(at + 1) != ' ' { return size }
+    size = line.skip(at + 1, indent_or_quote)
+  }
+}
+
+// Returns the index after the fence that closes the block.
+fn end_of_block(lines: [Text], start: Int, fence: Fence) -> Int {
+  for at in start + 1..lines.size {
+    line = lines[at].strip_prefix(fence.margin) else lines[at]
+    indent = line.skip(0, " ")
+    if indent > 3 or not line[indent..].starts_with(fence.bar) { continue }
+
+    info = line[bar_end(line, indent)..].trim()
+    if info.is_empty() { return at + 1 }
+
+    // A snippet begins here, so this block's closing fence was forgotten, and it would hide that
+    // one.
+    if snippet_language(info) is not none { break }
+  }
+
+  fail Unreadable { flaw: :open_block, line_number: start + 1 }
+}
+
+// Returns where the run of backticks or of tildes that begins at `start` ends.
+fn bar_end(line: Str, start: Int) -> Int { max(line.skip(start, "`"), line.skip(start, "~")) }
+
+// Returns none if the block isn't a snippet, and "" if it's one that names no language.
+fn snippet_language(info: Str) -> Text? {
+  rest = try info.lower_ascii().strip_prefix("diff").map(tail => copy tail)
+  separator = rest.get(0) else return ""
+  if separator != '-' and not separator.is_space() { return none }
+
+  word = rest[1..].trim().cut(' ').0
+  is_name = word.bytes.all(c => c.is_letter() or c.is_digit() or c is '+' | '#' | '-')
+  if is_name { word } else { "" }
+}
+
+fn lines_inside(lines: [Text], start: Int, end: Int, margin: Str) -> List<Line> {
+  var inside = List<Line>()
+  for at in start..end {
+    // Editors trim the end of the margin from a blank line.
+    text = if lines[at].starts_with(margin) {
+      lines[at][margin.size..]
+    } else if lines[at].trim_end() == margin.trim_end() {
+      ""
+    } else {
+      fail Unreadable { flaw: :outside_margin, line_number: at + 1 }
+    }
+
+    inside.push(Line { text, origin: :lesson(at + 1) })
+  }
+
+  inside
+}

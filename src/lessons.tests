@@ -1,0 +1,62 @@
+// Lists each step's title, and the lines of each of its snippets.
+fn outline(text: Str) -> Text {
+  var steps = List<Text>()
+  for step in parse(text).steps {
+    shown = step.snippets.map(snippet => snippet.lines.map(line => line.text).join(","))
+    steps.push("{step.title else "untitled"}: {shown.join(" | ")}")
+  }
+
+  steps.join("; ")
+}
+
+test "a step is a section that has snippets" {
+  text = "```diff\n+a\n```\n# Intro\n## One\n```diff\n+b\n c\n```\nand\n~~~diff\n-d\n~~~\n# End"
+  expect outline(text) == "untitled: +a; One: +b, c | -d"
+  expect outline(text.replace("\n", "\r\n")) == outline(text)
+  expect parse(text).steps.map(step => (step.start, step.end)) == [(0, 3), (4, 13)]
+  expect parse(text).steps[1].snippets.map(snippet => (snippet.start, snippet.end))
+    == [(5, 9), (10, 13)]
+}
+
+test "what only looks like a heading or a fence is prose" {
+  prose = each("#tag", "####### seven", "    # code", "```diff``` is a fence", "``diff", "1.", "é")
+  expect outline("# One\n{prose}\n```diff\n+a\n```") == "One: +a"
+}
+
+test "other code blocks are skipped, with any headings and snippets in them" {
+  expect outline("# One\n```python\n# a comment\n```\n```diff\n+a\n```") == "One: +a"
+  expect outline("````markdown\n```diff\n+a\n```\n````") == ""
+  expect outline("```different\n+a\n```") == ""
+}
+
+test "a snippet in a comment isn't shown to the pupil" {
+  expect outline("<!-- old\n# Old\n```diff\n+a\n```\n-->\n```diff\n+b\n```") == "untitled: +b"
+  expect outline("<!-- short -->\n```diff\n+<!--\n```") == "untitled: +<!--"
+}
+
+test "a snippet in a list or a quote loses just its margin" {
+  expect outline("1. Add:\n   ```diff\n    a\n\n   +  b\n   ```") == "untitled:  a,,+  b"
+  expect outline("- ```diff\n  -a\n  ```") == "untitled: -a"
+  expect outline("> ```diff\n>  a\n>\n> +b\n> ```") == "untitled:  a,,+b"
+}
+
+test "only a whole fence of the same kind closes a block" {
+  expect outline("````diff\n ```\n+````\n ~~~~\n ````~\n`````  ")
+    == "untitled:  ```,+````, ~~~~, ````~"
+}
+
+test "a snippet may name its language" {
+  expect ["diff", "diff python", "Diff-C++", "diff title=\"a\""].map(info => snippet_language(info))
+    == ["", "python", "c++", ""]
+}
+
+test "Markdown that could hide a snippet is refused" {
+  expect parse("a\n```diff\n+a") fails Unreadable { flaw: :open_block, line_number: 2 }
+  expect parse("```text\na\n```diff\n+a\n```") fails Unreadable {
+    flaw: :open_block,
+    line_number: 1,
+  }
+
+  expect parse("<!--\n```diff\n+a\n```") fails Unreadable { flaw: :open_comment, line_number: 1 }
+  expect parse("  ```diff\n+a\n  ```") fails Unreadable { flaw: :outside_margin, line_number: 2 }
+}
