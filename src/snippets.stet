@@ -17,17 +17,41 @@ pub data UnmarkedLine { line: Line }
 
 pub fn is_left_out_mark(text: Str) -> Bool { text.trim_end() is "..." | "…" }
 
+spec fn is_added_as(shown: Line, line: Line) -> Bool {
+  shown.origin == line.origin and shown.text.bytes == ['+'] + line.text.bytes
+}
+
+// Whether one of a snippet's lines, as the lesson has it, is a plus sign and then this line.
+pub spec fn shows_added(lines: [Line], line: Line) -> Bool {
+  any shown in lines { is_added_as(shown, line) }
+}
+
 // Splits a snippet into parts, none of which is empty, and takes the marks off its lines.
 pub fn parse(lines: [Line]) -> List<Part> {
-  var parts = List<Part>()
-  for run in lines.split_where(line => is_left_out_mark(line.text)) {
-    if not run.is_empty() { parts.push(Part { lines: run.map(read_mark) }) }
+  claim if succeeds {
+    every part in result {
+      every marked in part.lines {
+        if marked.mark == :added { shows_added(lines, marked.line) }
+      }
+    }
   }
 
+  var parts = List<Part>(), run = List<MarkedLine>()
+  for line in lines {
+    if not is_left_out_mark(line.text) {
+      run.push(read_mark(line))
+    } else if not run.is_empty() {
+      parts.push(Part { lines: replace(edit run, []) })
+    }
+  }
+
+  if not run.is_empty() { parts.push(Part { lines: run }) }
   parts
 }
 
 fn read_mark(line: Line) -> MarkedLine {
+  claim if succeeds and result.mark == :added { is_added_as(line, result.line) }
+
   // Editors trim the space that marks an unchanged blank line.
   if line.text.is_empty() { return MarkedLine { mark: :unchanged, line } }
 
