@@ -1,10 +1,7 @@
 // Short ways to write programs and snippets in tests.
 import ./snippets { Line, Part }
 
-pub fn program_of(text: Str) -> List<Line> {
-  lines = text.lines()
-  List.filled_by(lines.size, at => Line { text: lines[at], origin: :starter(at + 1) })
-}
+pub fn program_of(text: Str) -> List<Line> { snippets.starter_lines(text) }
 
 pub fn snippet_lines(text: Str) -> List<Line> {
   lines = text.lines()

@@ -5,6 +5,11 @@ pub type Origin = starter(Int) | lesson(Int)
 
 pub data Line { text: Text, origin: Origin }
 
+pub fn starter_lines(text: Str) -> List<Line> {
+  lines = text.lines()
+  List.filled_by(lines.size, at => Line { text: lines[at], origin: :starter(at + 1) })
+}
+
 pub type Mark = unchanged | added | removed
 
 pub data MarkedLine { mark: Mark, line: Line }

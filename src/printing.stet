@@ -1,0 +1,86 @@
+// Writes the lesson out again, with notes between its lines.
+import ./explaining
+import ./following { Outcome }
+import ./lessons { Lesson, Step }
+import ./snippets { Line }
+import ./wording
+
+// Markdown that goes after the lesson's first `at` lines.
+data Note { at: Int, text: Text, margin: Text = "" }
+
+const unverified_mark =
+  "> **Unverified:** an earlier step has a mismatch, so this one wasn't checked."
+
+pub fn annotate(lesson: Lesson, outcomes: [Outcome]) -> Text {
+  require outcomes.size == lesson.steps.size
+
+  language = language_of(lesson)
+  var notes = List<Note>()
+  for index, step in lesson.steps {
+    notes.append(notes_for(step, index + 1, outcomes[index], language))
+  }
+
+  weave(lesson.lines, notes)
+}
+
+// A lesson builds one file, so the first snippet that names a language speaks for them all.
+fn language_of(lesson: Lesson) -> Text {
+  for step in lesson.steps {
+    for snippet in step.snippets {
+      if not snippet.language.is_empty() { return snippet.language }
+    }
+  }
+
+  ""
+}
+
+fn notes_for(step: Step, number: Int, outcome: Outcome, language: Str) -> List<Note> {
+  var notes = List<Note>()
+  match outcome {
+    :verified(program) =>
+      notes.push(Note { at: step.end, text: checkpoint(number, program, language) })
+    :stopped(stop) => {
+      snippet = step.snippets[stop.snippet]
+      text = "> **Mismatch:** {explaining.explain(stop)}"
+      notes.push(Note { at: snippet.end, text, margin: snippet.margin })
+    }
+    // Only the first step can lack a heading, and it's never unverified.
+    :unverified => notes.push(Note { at: step.start + 1, text: unverified_mark })
+  }
+
+  notes
+}
+
+fn checkpoint(number: Int, program: [Line], language: Str) -> Text {
+  if program.is_empty() {
+    return "**Checkpoint {number}.** Your program should now be empty."
+  }
+
+  block = wording.code_block(program, language)
+  "**Checkpoint {number}.** Your whole program should now look like this:\n\n{block}"
+}
+
+// Puts each note in its place, with a blank line on each side so that it joins no paragraph.
+fn weave(lines: [Text], notes: [Note]) -> Text {
+  var out = "", done = 0
+  for index, note in notes {
+    for line in lines[done..note.at] { out.add("{line}\n") }
+    is_after_blank = done < note.at and lines[note.at - 1].is_blank()
+    done = note.at
+
+    blank = note.margin.trim_end()
+    if not is_after_blank { out.add("{blank}\n") }
+    for line in note.text.split('\n') { out.add("{note.margin}{line}\n") }
+
+    is_before_note = notes.get(index + 1)?.at == done
+    if not is_before_note
+        and lines.get(done) is some(next)
+        and not next.is_blank()
+        and next != blank {
+      out.add("{blank}\n")
+    }
+  }
+
+  for line in lines[done..] { out.add("{line}\n") }
+  out
+}
