@@ -1,14 +1,16 @@
 // Follows a lesson as a pupil would, one snippet after another.
 import ./applying { Change, Mismatch }
+import ./hints { Hint, hint_for }
 import ./lessons { Snippet, Step }
 import ./snippets { Line, UnmarkedLine, shows_added }
 
 pub type Reason = unmarked(Line) | mismatch(Mismatch)
 
-// A step's snippet that doesn't apply, with the program that it was tried on.
-pub data Stop { snippet: Size, reason: Reason, program: List<Line> }
+// A step's snippet that doesn't apply, with the program that it was tried on, and a hint for each
+// of the step's snippets before it.
+pub data Stop { snippet: Size, reason: Reason, program: List<Line>, hints: List<Hint> }
 
-pub type Outcome = verified(checkpoint: List<Line>) | stopped(Stop) | unverified
+pub type Outcome = verified(checkpoint: List<Line>, hints: List<Hint>) | stopped(Stop) | unverified
 
 spec fn step_shows(step: Step, line: Line) -> Bool {
   any snippet in step.snippets { shows_added(snippet.lines, line) }
@@ -25,7 +27,7 @@ pub fn follow(starter: [Line], steps: [Step]) -> List<Outcome> {
 
   // Every line in a checkpoint came in the starter file, or had been shown by then.
   claim every i in 0..steps.size {
-    if result[i] is :verified(checkpoint) {
+    if result[i] is :verified(checkpoint, _) {
       every line in checkpoint {
         starter.has(line) or any shown in 0..=i { step_shows(steps[shown], line) }
       }
@@ -36,7 +38,7 @@ pub fn follow(starter: [Line], steps: [Step]) -> List<Outcome> {
   for step in steps {
     outcome: Outcome = match outcomes.last() {
       none => follow_step(starter, step)
-      some(:verified(checkpoint)) => follow_step(checkpoint, step)
+      some(:verified(checkpoint, _)) => follow_step(checkpoint, step)
       some(:stopped(_) | :unverified) => :unverified
     }
 
@@ -48,22 +50,23 @@ pub fn follow(starter: [Line], steps: [Step]) -> List<Outcome> {
 
 fn follow_step(before: [Line], step: Step) -> Outcome {
   claim result is not :unverified
-  claim if result is :verified(checkpoint) {
+  claim if result is :verified(checkpoint, _) {
     every line in checkpoint { before.has(line) or step_shows(step, line) }
   }
 
-  var program = copy before
+  var program = copy before, hints = List<Hint>()
   for index, snippet in step.snippets {
     invariant every line in program { before.has(line) or step_shows(step, line) }
 
     change = change_for(program, snippet) catch reason {
-      return :stopped(Stop { snippet: index, reason, program })
+      return :stopped(Stop { snippet: index, reason, program, hints })
     }
 
+    hints.push(hint_for(change))
     program = change.program_after()
   }
 
-  :verified(program)
+  :verified(program, hints)
 }
 
 fn change_for(program: [Line], snippet: Snippet) -> Change {

@@ -13,7 +13,7 @@ fn outcomes(starter: Str, steps: List<List<Text>>) -> List<Text> {
 
 fn summary(outcome: Outcome) -> Text {
   match outcome {
-    :verified(checkpoint) => checkpoint.map(line => line.text).join(",")
+    :verified(checkpoint, _) => checkpoint.map(line => line.text).join(",")
     :stopped(stop) => "stopped at {stop.snippet}"
     :unverified => "unverified"
   }

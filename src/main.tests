@@ -26,13 +26,16 @@ const two_steps = """
 
   """
 
-test "each step ends with a checkpoint" with scenarios {
+test "each snippet has a hint, and each step ends with a checkpoint" with scenarios {
   expected = """
     # One
     ```diff python
      a
     +b
     ```
+
+    > **Where:** Add 1 new line at the very end, below line 1 (`a`).
+
     Run it.
 
     **Checkpoint 1.** Your whole program should now look like this:
@@ -47,6 +50,9 @@ test "each step ends with a checkpoint" with scenarios {
        ```diff
        -a
        ```
+
+       > **Where:** Delete line 1 (`a`).
+
     2. Run it again.
 
     **Checkpoint 2.** Your whole program should now look like this:

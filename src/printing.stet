@@ -1,7 +1,8 @@
 // Writes the lesson out again, with notes between its lines.
 import ./explaining
 import ./following { Outcome }
-import ./lessons { Lesson, Step }
+import ./hints { Hint }
+import ./lessons { Lesson, Snippet, Step }
 import ./snippets { Line }
 import ./wording
 
@@ -35,20 +36,25 @@ fn language_of(lesson: Lesson) -> Text {
 }
 
 fn notes_for(step: Step, number: Int, outcome: Outcome, language: Str) -> List<Note> {
-  var notes = List<Note>()
   match outcome {
-    :verified(program) =>
-      notes.push(Note { at: step.end, text: checkpoint(number, program, language) })
+    :verified(program, hints) => {
+      hint_notes(step, hints) + [Note { at: step.end, text: checkpoint(number, program, language) }]
+    }
     :stopped(stop) => {
-      snippet = step.snippets[stop.snippet]
       text = "> **Mismatch:** {explaining.explain(stop)}"
-      notes.push(Note { at: snippet.end, text, margin: snippet.margin })
+      hint_notes(step, stop.hints) + [below(step.snippets[stop.snippet], text)]
     }
     // Only the first step can lack a heading, and it's never unverified.
-    :unverified => notes.push(Note { at: step.start + 1, text: unverified_mark })
+    :unverified => [Note { at: step.start + 1, text: unverified_mark }]
   }
+}
 
-  notes
+fn hint_notes(step: Step, hints: [Hint]) -> List<Note> {
+  List.filled_by(hints.size, index => below(step.snippets[index], hints[index].markdown()))
+}
+
+fn below(snippet: Snippet, text: Str) -> Note {
+  Note { at: snippet.end, text, margin: snippet.margin }
 }
 
 fn checkpoint(number: Int, program: [Line], language: Str) -> Text {
