@@ -71,7 +71,8 @@ test "each snippet has a hint, and each step ends with a checkpoint" with scenar
 }
 
 test "a mismatch is marked, and so is each step after it" with scenarios {
-  reason = "This snippet matches no place in the program."
+  reason =
+    "This snippet shows existing code, but the program is empty. Is the starter file missing?"
   expected = """
     # One
     ```diff python
