@@ -1,4 +1,4 @@
-// addup LESSON [--starter FILE]
+// addup LESSON [--starter FILE] [--checkpoint N]
 //
 // Reads the files and prints the result. No other module uses a port.
 import cli
@@ -8,14 +8,18 @@ import ./following { Outcome }
 import ./lessons { Lesson }
 import ./printing
 import ./snippets { Line }
+import ./wording
 
 // Follows the code changes in a Markdown lesson, and prints it with hints and checkpoints.
 data Options {
   lesson: cli.File,
   starter: cli.File?,  // the program that the pupil begins with, if there is one
+  checkpoint: Int?,    // print only this checkpoint, as a file that can be run
 }
 
-Options is cli.Cli { lesson as "LESSON", starter as "-s --starter FILE" }
+Options is cli.Cli {
+  lesson as "LESSON", starter as "-s --starter FILE", checkpoint as "-c --checkpoint N"
+}
 
 table Trouble | exit_code: u8 {
   mismatch    | 1
@@ -76,9 +80,26 @@ fn fail_at_mismatch(file: cli.File, lesson: Lesson, outcomes: [Outcome]) {
   }
 }
 
+fn print_checkpoint(file: cli.File, lesson: Lesson, outcomes: [Outcome], number: Int) {
+  if not 1 <= number <= outcomes.size {
+    message = "{file.text()}: there's no checkpoint {number}, and the last is {outcomes.size}"
+    fail Failure { trouble: :bad_input, message }
+  }
+
+  if outcomes[number - 1] is :verified(program, _) {
+    print(wording.file_text(program))
+  } else {
+    fail_at_mismatch(file, lesson, outcomes)
+  }
+}
+
 fn run(options: Options) {
   lesson = read_lesson(options.lesson)
   outcomes = following.follow(read_starter(options.starter), lesson.steps)
+  if options.checkpoint is some(number) {
+    return print_checkpoint(options.lesson, lesson, outcomes, number)
+  }
+
   print(printing.annotate(lesson, outcomes))
   fail_at_mismatch(options.lesson, lesson, outcomes)
 }

@@ -101,6 +101,23 @@ test "a mismatch is marked, and so is each step after it" with scenarios {
   })
 }
 
+test "one checkpoint can be printed by itself, if it's verified" with scenarios {
+  with_files(two_steps + "# Three\n```diff\n-z\n```\n# Four\n```diff\n b\n```", "a", () => {
+    expect run_command("lesson.md -s start.py --checkpoint 1") == CommandResult { stdout: "a\nb\n" }
+    expect run_command("lesson.md -s start.py -c 2") == CommandResult { stdout: "b\n" }
+    for number in [3, 4] {
+      outcome = run_command("lesson.md -s start.py -c {number}")
+      expect outcome.exit_code == 1 and outcome.stdout == ""
+      expect outcome.stderr.starts_with("addup: lesson.md:14: mismatch in \"Three\"\n")
+    }
+
+    for number in [0, 5, Int.min_value()] {
+      expect run_command("lesson.md -s start.py --checkpoint={number}")
+        == refusal("lesson.md: there's no checkpoint {number}, and the last is 4")
+    }
+  })
+}
+
 fn refusal(message: Str) -> CommandResult {
   CommandResult { exit_code: 2, stderr: "addup: {message}\n" }
 }
