@@ -1,0 +1,35 @@
+#!/bin/sh
+# Runs the built program on lessons that are far larger than any real one.
+set -eu
+
+# Each of 1,000 steps adds 10 lines to a 5,000-line starter, so 10 million lines are printed.
+awk 'BEGIN { for (i = 1; i <= 5000; i++) print "start(" i ")" }' > starter
+awk 'BEGIN {
+  last = "start(5000)"
+  for (step = 1; step <= 1000; step++) {
+    print "# Step " step "\n```diff\n start(1)\n...\n " last
+    for (i = 1; i <= 10; i++) { last = "draw(" step ", " i ")"; print "+" last }
+    print "```"
+  }
+}' > lesson.md
+
+{ cat starter; sed -n 's/^+//p' lesson.md; } > expected
+"$PROGRAM" lesson.md --starter starter --checkpoint 1000 > out
+cmp expected out
+
+count=$({ "$PROGRAM" lesson.md --starter starter || touch failed; } | grep -c '^\*\*Checkpoint')
+[ ! -e failed ]
+[ "$count" = 1000 ]
+
+# The slowest search is for a long snippet that almost matches everywhere.
+awk 'BEGIN { for (i = 0; i < 20000; i++) print "pen.forward(10)" }' > starter
+awk 'BEGIN {
+  print "```diff"
+  for (i = 0; i < 1000; i++) print " pen.forward(10)"
+  print " pen.forward(20)\n```"
+}' > lesson.md
+
+code=0
+"$PROGRAM" lesson.md --starter starter > out 2> err || code=$?
+[ "$code" = 1 ]
+grep -qF 'It expects `pen.forward(20)` (lesson line 1002)' err
