@@ -12,11 +12,17 @@ pub type Mismatch =
 pub data Change { lines: List<MarkedLine> }
 
 pub fn Change.program_after(self) -> List<Line> {
+  claim result == lines_after(@lines)
+
   @lines.filter(marked => marked.mark != :removed).map(marked => marked.line)
 }
 
 spec fn lines_before(lines: [MarkedLine]) -> [Line] {
   lines.filter(marked => marked.mark != :added).map(marked => marked.line)
+}
+
+spec fn lines_after(lines: [MarkedLine]) -> [Line] {
+  lines.filter(marked => marked.mark is :unchanged | :added).map(marked => marked.line)
 }
 
 spec fn added(lines: [MarkedLine]) -> [MarkedLine] { lines.filter(marked => marked.mark == :added) }
@@ -29,6 +35,14 @@ pub spec fn adds(parts: [Part], line: Line) -> Bool {
   any part in parts {
     any marked in part.lines { marked.mark == :added and marked.line == line }
   }
+}
+
+spec fn part_removes(part: Part, text: Text) -> Bool {
+  any marked in part.lines { marked.mark == :removed and marked.line.text == text }
+}
+
+spec fn removes(parts: [Part], text: Text) -> Bool {
+  any part in parts { part_removes(part, text) }
 }
 
 spec fn has_one_place(program: [Line], patterns: [Pattern]) -> Bool {
@@ -50,6 +64,13 @@ pub fn apply(program: [Line], parts: [Part]) -> Change {
     lines_before(result.lines) == program
       and added(result.lines) == parts.flat_map(part => added(part.lines))
       and removed_texts(result.lines) == parts.flat_map(part => removed_texts(part.lines))
+  }
+
+  // No line goes missing unless the snippet shows it being removed.
+  claim if succeeds {
+    every line in program {
+      lines_after(result.lines).has(line) or removes(parts, line.text)
+    }
   }
 
   // No line comes from anywhere else.
@@ -78,8 +99,18 @@ fn fill_in(program: [Line], parts: [Part], starts: [Int]) -> Change {
     every marked in result.lines { program.has(marked.line) or adds(parts, marked.line) }
   }
 
+  claim if succeeds {
+    every marked in result.lines {
+      if marked.mark == :removed { removes(parts, marked.line.text) }
+    }
+  }
+
   var lines = List<MarkedLine>(), at = 0
   for index, part in parts {
+    invariant every marked in lines {
+      if marked.mark == :removed { removes(parts, marked.line.text) }
+    }
+
     invariant every marked in lines { program.has(marked.line) or adds(parts, marked.line) }
     invariant 0 <= at <= program.size and lines_before(lines) == program[..at]
     invariant added(lines) == parts[..index].flat_map(done => added(done.lines))
@@ -112,6 +143,12 @@ fn lay_over(program: [Line], part: Part, start: Int) -> (List<MarkedLine>, Int) 
       and removed_texts(result.0) == removed_texts(part.lines)
   }
 
+  claim if succeeds {
+    every marked in result.0 {
+      if marked.mark == :removed { part_removes(part, marked.line.text) }
+    }
+  }
+
   var lines = List<MarkedLine>(), at = start
   for index, marked in part.lines {
     invariant start <= at <= program.size and lines_before(lines) == program[start..at]
@@ -138,7 +175,7 @@ fn unchanged(lines: [Line]) -> List<MarkedLine> {
   claim lines_before(result) == lines
     and added(result).is_empty()
     and removed_texts(result).is_empty()
-  claim every marked in result { lines.has(marked.line) }
+  claim every marked in result { marked.mark == :unchanged and lines.has(marked.line) }
 
   lines.map(line => MarkedLine { mark: :unchanged, line })
 }
