@@ -22,3 +22,23 @@
 4. Every step after a mismatch is marked as unverified, and has no checkpoint.
 5. A pupil who follows the hints ends up with the checkpoint.
 6. All of my lesson is printed, in order and as I wrote it.
+
+## Other rules
+
+- Checkpoints are numbered from 1, counting only the sections that have snippets, whatever numbers
+  their headings have. Snippets before the first heading make a step too. An underlined heading
+  doesn't begin a step.
+- A step with a mismatch has no checkpoint. Its snippets before the mismatch keep their hints, and
+  those after it aren't tried.
+- A snippet's line that has no mark is a mismatch.
+- `…` leaves code out as `...` does. After a mark, either one is ordinary code.
+- White space at the end of a line has to match too, and a tab never matches spaces.
+- Code blocks other than `diff` are only illustrations. Snippets in an HTML comment that begins a
+  line are skipped, since the pupil never sees them. Those in lists and quotes count.
+- A lesson is refused with exit code 2, and isn't printed, if it has no snippets, a code block or a
+  comment that's never closed, or a snippet's line that's outside its block's indentation.
+- A hint's line numbers are those that the pupil sees after making the changes above it.
+- `--checkpoint N` succeeds if that step is verified, even if a later one has a mismatch. If it
+  isn't, no program is printed, and the exit code is 1.
+- A mismatch is also reported on standard error, with the line where its snippet begins.
+- Files are UTF-8. A byte-order mark is dropped, and every line is printed with a plain line feed.

@@ -1,0 +1,5 @@
+import turtle
+
+pen = turtle.Turtle()
+
+turtle.done()
