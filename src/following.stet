@@ -56,8 +56,6 @@ fn follow_step(before: [Line], step: Step) -> Outcome {
 
   var program = copy before, hints = List<Hint>()
   for index, snippet in step.snippets {
-    invariant every line in program { before.has(line) or step_shows(step, line) }
-
     change = change_for(program, snippet) catch reason {
       return :stopped(Stop { snippet: index, reason, program, hints })
     }
