@@ -58,7 +58,7 @@ Proved, for every program and snippet:
 - A step is unverified, and has no checkpoint, exactly when an earlier one has a mismatch.
 
 Only tested: reading the files, finding the steps and snippets in the Markdown, reading each line's
-mark, putting added lines at the place that was found, carrying the program through every snippet,
-the hints and explanations, and printing. Generated lessons are compared with a slow model that
-tries every place, and a simulated pupil follows their hints. Indexes and arithmetic are checked at
-run time where they aren't proved.
+mark, making the changes at the very place that was found, carrying the program through every
+snippet, the hints and explanations, and printing. Generated lessons are compared with a slow model
+that tries every place, and a simulated pupil follows their hints. Indexes and arithmetic are
+checked at run time where they aren't proved.
