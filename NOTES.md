@@ -33,8 +33,9 @@
 - A snippet's line that has no mark is a mismatch.
 - `…` leaves code out as `...` does. After a mark, either one is ordinary code.
 - White space at the end of a line has to match too, and a tab never matches spaces.
-- Code blocks other than `diff` are only illustrations. Snippets in an HTML comment that begins a
-  line are skipped, since the pupil never sees them. Those in lists and quotes count.
+- Code blocks other than `diff` are only illustrations. Snippets in lists and quotes count.
+- Snippets and headings in an HTML comment are skipped, since the pupil never sees them. The comment
+  has to begin a line, or be on the line where such a comment ends.
 - A lesson is refused with exit code 2, and isn't printed, if it has no snippets, a code block or a
   comment that's never closed, or a snippet's line that's outside its block's indentation.
 - A hint's line numbers are those that the pupil sees after making the changes above it.

@@ -40,9 +40,7 @@ pub fn parse(text: Str) -> Lesson {
       at = end
     } else if lines[at][margin_size(lines[at])..].starts_with("<!--") {
       // The pupil never sees a comment, so a snippet inside one doesn't count.
-      size = lines[at..].find_where(line => line.contains("-->"))
-        else fail Unreadable { flaw: :open_comment, line_number: at + 1 }
-      at += size + 1
+      at = end_of_comments(lines, at)
     } else {
       if heading_title(lines[at]) is some(title) {
         steps.push(Step { ..step, end: at })
@@ -56,6 +54,23 @@ pub fn parse(text: Str) -> Lesson {
   steps.push(step)
   steps.retain(section => not section.snippets.is_empty())
   Lesson { lines, steps }
+}
+
+// Returns the index after the first line, from `start` on, that leaves no comment open.
+fn end_of_comments(lines: [Text], start: Int) -> Int {
+  var at = start
+  while opens_comment(lines[at]) {
+    distance = lines[at + 1..].find_where(line => line.contains("-->"))
+      else fail Unreadable { flaw: :open_comment, line_number: at + 1 }
+    at += distance + 1
+  }
+
+  at + 1
+}
+
+// Whether a comment begins on this line, and doesn't end on it.
+fn opens_comment(line: Str) -> Bool {
+  line.split_text("-->").last() is some(rest) and rest.contains("<!--")
 }
 
 fn heading_title(line: Str) -> Text? {

@@ -34,6 +34,21 @@ test "a snippet in a comment isn't shown to the pupil" {
   expect outline("<!-- short -->\n```diff\n+<!--\n```") == "untitled: +<!--"
 }
 
+test "a comment may begin on the line where another ends" {
+  opening = each("<!-- x --> <!-- old", "<!--\nx --><!--", "<!--> <!--", "<!--\n--> <!--\n--> <!--")
+  expect outline("{opening}\n# Old\n```diff\n+a\n```\n-->\n```diff\n+b\n```") == "untitled: +b"
+  expect parse("{opening}\n```diff\n+a\n```") fails Unreadable { flaw: :open_comment, .. }
+}
+
+test "a snippet after comments that are all closed is shown" {
+  comments = each("<!-- x --> <!-- y -->", "<!-- x <!-- y -->", "<!-->", "<!-- x --> -->")
+  expect outline("{comments}\n```diff\n+a\n```\n-->") == "untitled: +a"
+}
+
+test "the comment that's never closed is the one reported" {
+  expect parse("<!--\nx\n--> <!--\n<!--") fails Unreadable { flaw: :open_comment, line_number: 3 }
+}
+
 test "a snippet in a list or a quote loses just its margin" {
   expect outline("1. Add:\n   ```diff\n    a\n\n   +  b\n   ```") == "untitled:  a,,+  b"
   expect outline("- ```diff\n  -a\n  ```") == "untitled: -a"
