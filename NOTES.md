@@ -11,6 +11,9 @@
   function as easily as the end of the program.
 - **What do lessons look like?** The spec gives no format. They're taken to be Markdown, with
   snippets in `diff` code blocks, and a step under each heading.
+- **What is hidden from the pupil?** That depends on how the lesson is published. Only HTML comments
+  are taken to hide a snippet, and not `<div hidden>` or a style sheet. As in CommonMark, a `<!--` in
+  a sentence hides no code block, so a lesson about HTML can mention it.
 - **Can a program have several files?** The spec speaks of one starter file, so a lesson builds one.
 - **Are checkpoint files saved?** The spec says that the command prints them, so it writes no files.
 
@@ -35,7 +38,8 @@
 - White space at the end of a line has to match too, and a tab never matches spaces.
 - Code blocks other than `diff` are only illustrations. Snippets in lists and quotes count.
 - Snippets and headings in an HTML comment are skipped, since the pupil never sees them. The comment
-  has to begin a line, or be on the line where such a comment ends.
+  has to begin a line, be on the line where another ends, or be in a block of HTML such as
+  `<details>`.
 - A lesson is refused with exit code 2, and isn't printed, if it has no snippets, a code block or a
   comment that's never closed, or a snippet's line that's outside its block's indentation.
 - A hint's line numbers are those that the pupil sees after making the changes above it.

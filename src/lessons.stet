@@ -23,7 +23,12 @@ pub data Unreadable { flaw: Flaw, line_number: Int }
 pub fn parse(text: Str) -> Lesson {
   lines: List<Text> = text.lines().map(line => copy line)
   var steps = List<Step>(), step = Step { title: none, start: 0, end: lines.size }, at = 0
+  var is_html = false
   while at < lines.size {
+    // A block of HTML runs from its first tag to a blank line.
+    content = lines[at][margin_size(lines[at])..]
+    is_html = not content.is_empty() and (is_html or begins_html_block(content))
+
     if opening_fence(lines[at]) is some(fence) {
       end = end_of_block(lines, at, fence)
       if snippet_language(fence.info) is some(language) {
@@ -38,7 +43,7 @@ pub fn parse(text: Str) -> Lesson {
       }
 
       at = end
-    } else if lines[at][margin_size(lines[at])..].starts_with("<!--") {
+    } else if content.starts_with("<!--") or is_html and opens_comment(content) {
       // The pupil never sees a comment, so a snippet inside one doesn't count.
       at = end_of_comments(lines, at)
     } else {
@@ -71,6 +76,22 @@ fn end_of_comments(lines: [Text], start: Int) -> Int {
 // Whether a comment begins on this line, and doesn't end on it.
 fn opens_comment(line: Str) -> Bool {
   line.split_text("-->").last() is some(rest) and rest.contains("<!--")
+}
+
+// The tags that CommonMark takes for the start of a block. Others, such as <kbd>, begin a sentence.
+const block_tags = """
+  address article aside base basefont blockquote body caption center col colgroup dd details dialog
+  dir div dl dt fieldset figcaption figure footer form frame frameset h1 h2 h3 h4 h5 h6 head header
+  hr html iframe legend li link main menu menuitem nav noframes ol optgroup option p param pre
+  search section summary table tbody td tfoot th thead title tr track ul
+  """
+
+const tag_name = ascii_set_where(c => c.is_letter() or c.is_digit() or c == '-')
+
+fn begins_html_block(content: Str) -> Bool {
+  tag = content.strip_prefix("</") else content.strip_prefix("<") else return false
+  name = tag[..tag.skip(0, tag_name)].lower_ascii()
+  block_tags.words().any(word => word == name)
 }
 
 fn heading_title(line: Str) -> Text? {

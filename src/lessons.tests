@@ -45,6 +45,16 @@ test "a snippet after comments that are all closed is shown" {
   expect outline("{comments}\n```diff\n+a\n```\n-->") == "untitled: +a"
 }
 
+test "a comment may begin anywhere in a block of HTML" {
+  opening = each("<details> <!-- old", "</DIV><!--", "<p class=\"tip\">\nHi <!--", "<hr/><!--")
+  expect outline("{opening}\n```diff\n+a\n```\n-->\n\n```diff\n+b\n```") == "untitled: +b"
+}
+
+test "a comment's mark in a sentence hides nothing" {
+  prose = each("Type `<!--` first.", "<kbd>Tab</kbd> types `<!--`.", "<div>\n\nType <!-- first.")
+  expect outline("{prose}\n```diff\n+a\n```\nEnd it with `-->`.") == "untitled: +a"
+}
+
 test "the comment that's never closed is the one reported" {
   expect parse("<!--\nx\n--> <!--\n<!--") fails Unreadable { flaw: :open_comment, line_number: 3 }
 }
