@@ -110,10 +110,16 @@ fn opening_fence(line: Str) -> Fence? {
   info = line[end..].trim()
   if end - start < 3 or line[start] == '`' and info.has('`') { return none }
 
-  // A list's bullet or number is only on its first line.
-  var margin = ""
+  // A list's bullet or number is only on its first line. A tab after it takes up its room too.
+  var margin = "", bullet_size = 0
   for c in line[..start].chars {
-    margin.push_char(if c is '>' | '\t' { c } else { ' ' })
+    if c is ' ' | '\t' | '>' {
+      if c == ' ' { margin.add(" ".repeat(bullet_size)) }
+      margin.push_char(c)
+      bullet_size = 0
+    } else {
+      bullet_size += 1
+    }
   }
 
   Fence { margin, bar: line[start..end], info }
@@ -129,7 +135,7 @@ fn margin_size(line: Str) -> Int {
     at = line.skip(size, digits)
     mark = line.get(at) else return size
     is_item = if at == size { mark is '-' | '+' | '*' } else { mark is '.' | ')' }
-    if not is_item or line.get(at + 1) != ' ' { return size }
+    if not is_item or line.get(at + 1) is not some(' ' | '\t') { return size }
     size = line.skip(at + 1, indent_or_quote)
   }
 }

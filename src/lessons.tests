@@ -65,6 +65,10 @@ test "a snippet in a list or a quote loses just its margin" {
   expect outline("> ```diff\n>  a\n>\n> +b\n> ```") == "untitled:  a,,+b"
 }
 
+test "a tab may follow a list's bullet" {
+  expect outline("-\t```diff\n\t+a\n\t```\n1.\t```diff\n\t+b\n\t```") == "untitled: +a | +b"
+}
+
 test "only a whole fence of the same kind closes a block" {
   expect outline("````diff\n ```\n+````\n ~~~~\n ````~\n`````  ")
     == "untitled:  ```,+````, ~~~~, ````~"
