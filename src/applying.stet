@@ -21,7 +21,7 @@ spec fn lines_before(lines: [MarkedLine]) -> [Line] {
   lines.filter(marked => marked.mark != :added).map(marked => marked.line)
 }
 
-spec fn lines_after(lines: [MarkedLine]) -> [Line] {
+pub spec fn lines_after(lines: [MarkedLine]) -> [Line] {
   lines.filter(marked => marked.mark is :unchanged | :added).map(marked => marked.line)
 }
 

@@ -1,8 +1,8 @@
 // Follows a lesson as a pupil would, one snippet after another.
-import ./applying { Change, Mismatch }
+import ./applying { Change, Mismatch, fits, lines_after, turns_into }
 import ./hints { Hint, hint_for }
 import ./lessons { Snippet, Step }
-import ./snippets { Line, UnmarkedLine, shows_added }
+import ./snippets { Line, Part, UnmarkedLine, is_read_as, is_unmarked, shows_added }
 
 pub type Reason = unmarked(Line) | mismatch(Mismatch)
 
@@ -16,9 +16,49 @@ spec fn step_shows(step: Step, line: Line) -> Bool {
   any snippet in step.snippets { shows_added(snippet.lines, line) }
 }
 
+spec fn gives(before: [Line], snippet: Snippet, after: [Line]) -> Bool {
+  any parts: List<Part> {
+    is_read_as(snippet.lines, parts) and turns_into(before, parts, after)
+  }
+}
+
+// Whether applying each of these snippets in turn, at its one place, ends with exactly `after`.
+spec fn leads_to(before: [Line], shown: [Snippet], after: [Line]) -> Bool {
+  last = shown.last() else return after == before
+  any middle: List<Line> {
+    leads_to(before, shown[..shown.size - 1], middle) and gives(middle, last, after)
+  }
+}
+
+spec fn is_mismatch(program: [Line], snippet: Snippet) -> Bool {
+  (any line in snippet.lines { is_unmarked(line) }) or any parts: List<Part> {
+    is_read_as(snippet.lines, parts) and not fits(program, parts)
+  }
+}
+
+// A checkpoint is the whole program after all of its step's snippets. A step stops only at a
+// snippet that doesn't fit the program that those before it built.
+spec fn is_outcome_of(before: [Line], step: Step, outcome: Outcome) -> Bool {
+  match outcome {
+    :verified(checkpoint, _) => leads_to(before, step.snippets, checkpoint)
+    :stopped(stop) => {
+      stop.snippet < step.snippets.size
+        and leads_to(before, step.snippets[..stop.snippet], stop.program)
+        and is_mismatch(stop.program, step.snippets[stop.snippet])
+    }
+    :unverified => false
+  }
+}
+
 // Returns an outcome for each step.
 pub fn follow(starter: [Line], steps: [Step]) -> List<Outcome> {
   claim result.size == steps.size
+
+  // The first step starts from the starter file, and each other from the checkpoint before it.
+  claim if not steps.is_empty() { is_outcome_of(starter, steps[0], result[0]) }
+  claim every i in 1..steps.size {
+    if result[i - 1] is :verified(before, _) { is_outcome_of(before, steps[i], result[i]) }
+  }
 
   // A step is unverified just when an earlier one has a mismatch.
   claim every i in 0..steps.size {
@@ -50,12 +90,15 @@ pub fn follow(starter: [Line], steps: [Step]) -> List<Outcome> {
 
 fn follow_step(before: [Line], step: Step) -> Outcome {
   claim result is not :unverified
+  claim is_outcome_of(before, step, result)
   claim if result is :verified(checkpoint, _) {
     every line in checkpoint { before.has(line) or step_shows(step, line) }
   }
 
   var program = copy before, hints = List<Hint>()
   for index, snippet in step.snippets {
+    invariant leads_to(before, step.snippets[..index], program)
+
     change = change_for(program, snippet) catch reason {
       return :stopped(Stop { snippet: index, reason, program, hints })
     }
@@ -68,6 +111,12 @@ fn follow_step(before: [Line], step: Step) -> Outcome {
 }
 
 fn change_for(program: [Line], snippet: Snippet) -> Change {
+  claim if succeeds {
+    gives(program, snippet, lines_after(result.lines))
+  } else {
+    is_mismatch(program, snippet)
+  }
+
   claim if succeeds {
     every marked in result.lines {
       program.has(marked.line) or shows_added(snippet.lines, marked.line)

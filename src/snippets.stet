@@ -61,6 +61,22 @@ pub spec fn is_read_as(lines: [Line], parts: [Part]) -> Bool {
   are_runs_read_as(not_empty(between_dots(lines)), parts)
 }
 
+// A snippet can be read in only one way, so a claim about any reading is about the one.
+pub proof fn has_one_reading(lines: [Line], parts: [Part], other: [Part]) {
+  require is_read_as(lines, parts), is_read_as(lines, other)
+  claim parts == other
+
+  spec runs = not_empty(between_dots(lines))
+  prove every at in 0..runs.size { parts[at] == other[at] } by {
+    run_has_one_reading(runs[at], parts[at].lines, other[at].lines)
+  }
+}
+
+proof fn run_has_one_reading(run: [Line], marked: [MarkedLine], other: [MarkedLine]) {
+  require is_run_read_as(run, marked), is_run_read_as(run, other)
+  claim marked == other
+}
+
 spec fn has_mark(line: Line) -> Bool { line.text.is_empty() or line.text[0] is ' ' | '+' | '-' }
 
 pub spec fn is_unmarked(line: Line) -> Bool {
