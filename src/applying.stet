@@ -17,7 +17,7 @@ pub fn Change.program_after(self) -> List<Line> {
   @lines.filter(marked => marked.mark != :removed).map(marked => marked.line)
 }
 
-spec fn lines_before(lines: [MarkedLine]) -> [Line] {
+pub spec fn lines_before(lines: [MarkedLine]) -> [Line] {
   lines.filter(marked => marked.mark != :added).map(marked => marked.line)
 }
 

@@ -1,6 +1,6 @@
 // Follows a lesson as a pupil would, one snippet after another.
-import ./applying { Change, Mismatch, fits, lines_after, turns_into }
-import ./hints { Hint, hint_for }
+import ./applying { Change, Mismatch, fits, lines_after, lines_before, texts, turns_into }
+import ./hints { Hint, hint_for, obeyed }
 import ./lessons { Snippet, Step }
 import ./snippets { Line, Part, UnmarkedLine, is_read_as, is_unmarked, shows_added }
 
@@ -22,11 +22,15 @@ spec fn gives(before: [Line], snippet: Snippet, after: [Line]) -> Bool {
   }
 }
 
-// Whether applying each of these snippets in turn, at its one place, ends with exactly `after`.
-spec fn leads_to(before: [Line], shown: [Snippet], after: [Line]) -> Bool {
-  last = shown.last() else return after == before
+// Whether applying each of these snippets in turn, at its one place, ends with exactly `after`, and
+// each has a hint that takes the pupil to the same program as the snippet does.
+spec fn leads_to(before: [Line], shown: [Snippet], hints: [Hint], after: [Line]) -> Bool {
+  snippet = shown.last() else return hints.is_empty() and after == before
+  hint = hints.last() else return false
   any middle: List<Line> {
-    leads_to(before, shown[..shown.size - 1], middle) and gives(middle, last, after)
+    leads_to(before, shown[..shown.size - 1], hints[..hints.size - 1], middle)
+      and gives(middle, snippet, after)
+      and obeyed(texts(middle), hint.edits) == texts(after)
   }
 }
 
@@ -40,10 +44,10 @@ spec fn is_mismatch(program: [Line], snippet: Snippet) -> Bool {
 // snippet that doesn't fit the program that those before it built.
 spec fn is_outcome_of(before: [Line], step: Step, outcome: Outcome) -> Bool {
   match outcome {
-    :verified(checkpoint, _) => leads_to(before, step.snippets, checkpoint)
+    :verified(checkpoint, hints) => leads_to(before, step.snippets, hints, checkpoint)
     :stopped(stop) => {
       stop.snippet < step.snippets.size
-        and leads_to(before, step.snippets[..stop.snippet], stop.program)
+        and leads_to(before, step.snippets[..stop.snippet], stop.hints, stop.program)
         and is_mismatch(stop.program, step.snippets[stop.snippet])
     }
     :unverified => false
@@ -97,7 +101,7 @@ fn follow_step(before: [Line], step: Step) -> Outcome {
 
   var program = copy before, hints = List<Hint>()
   for index, snippet in step.snippets {
-    invariant leads_to(before, step.snippets[..index], program)
+    invariant leads_to(before, step.snippets[..index], hints, program)
 
     change = change_for(program, snippet) catch reason {
       return :stopped(Stop { snippet: index, reason, program, hints })
@@ -112,7 +116,7 @@ fn follow_step(before: [Line], step: Step) -> Outcome {
 
 fn change_for(program: [Line], snippet: Snippet) -> Change {
   claim if succeeds {
-    gives(program, snippet, lines_after(result.lines))
+    lines_before(result.lines) == program and gives(program, snippet, lines_after(result.lines))
   } else {
     is_mismatch(program, snippet)
   }
