@@ -1,4 +1,5 @@
 import ./helpers { parts_of, program_of }
+import ./pupil
 
 fn hint(program: Str, snippet: Str) -> Text {
   change = applying.apply(program_of(program), parts_of(snippet))
@@ -34,3 +35,21 @@ test "line numbers count the changes above them" {
 }
 
 test "a reminder changes nothing" { expect hint("a", " a") == "There's nothing to change here." }
+
+test "every word of a hint is true, however a program's lines are marked" {
+  codes = ["top()", "    indented()", "", "\t\t mixed() ", "  ", "`quoted`"]
+  var snippets: List<List<Text>> = [[]]
+  for code in codes {
+    snippets = snippets.flat_map(shown => [" ", "+", "-"].map(mark => shown + ["{mark}{code}"]))
+    for shown in snippets {
+      var program = lines_without(shown, '+')
+      words = hint(program.map(line => "{line}\n").join(""), shown.join("\n"))
+      pupil.obey(edit program, "> **Where:** {words}", shown)
+      expect program == lines_without(shown, '-')
+    }
+  }
+}
+
+fn lines_without(shown: [Text], mark: u8) -> List<Text> {
+  shown.filter(line => line[0] != mark).map(line => copy line[1..])
+}

@@ -3,12 +3,15 @@
 import ./following
 import ./lessons
 import ./printing
+import ./pupil { obey }
 import ./snippets
 
 table Code | text: Str {
   call     | "go()"
   indented | "  go()"
+  tabbed   | "\t\t go() "
   blank    | ""
+  spaces   | "  "
   comment  | "# ```"
   dots     | "..."
 }
@@ -143,32 +146,6 @@ fn without_details(output: Str) -> Text {
   }
 
   kept
-}
-
-fn number_after(text: Str, words: Str) -> Int? {
-  rest = try text.cut_text(words).1
-  rest.cut(' ').0.to_int()
-}
-
-// Does what a hint's words say, typing the snippet's added lines in order.
-fn obey(edit program: List<Text>, hint: Str, shown: [Text]) {
-  var to_type = shown.filter(line => line[0] == '+')
-  for sentence in hint.lines() {
-    var at = 0
-    if number_after(sentence, "below line ") is some(above) {
-      at = above
-    } else if (number_after(sentence, "e line ") else number_after(sentence, "e lines "))
-        is some(n) {
-      at = n - 1
-      program.remove_range(at, number_after(sentence, " to ") else n)
-    }
-
-    count = number_after(sentence, "Add ") else number_after(sentence, " with ")
-    if not sentence.contains(" new line") { continue }
-    for i in 0..(count else panic("no count")) { program.insert(at + i, to_type.remove(0)[1..]) }
-  }
-
-  expect to_type.is_empty()
 }
 
 test "the printed lesson agrees with the model, and its hints lead to the same program" (
