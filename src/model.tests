@@ -19,7 +19,62 @@ table Code | text: Str {
 // Most random lines would match nothing, so `keep` and `remove` copy the program's next line.
 type Move = keep | remove | add(Code) | leave_out(u8) | keep_other(Code) | remove_other(Code)
 
-data Draft { start: u8, moves: List<Move>, begins_step: Bool }
+// What a list or a quote puts in front of a block's first line, and in front of its others.
+table Container | opening: Str | margin: Str {
+  page          | ""           | ""
+  indent        | "  "         | "  "
+  dash          | "- "         | "  "
+  plus          | "+ "         | "  "
+  number        | "10. "       | "    "
+  tab           | "1)\t"       | "\t"
+  quote         | "> "         | "> "
+  list_in_quote | "> * "       | ">   "
+  quote_in_list | "1. > "      | "   > "
+}
+
+fn Container.wrap(self, block: Str) -> Text {
+  var text = ""
+  for index, line in block.lines() {
+    text.add("{if index == 0 { @opening } else { @margin }}{line}\n")
+  }
+
+  text
+}
+
+table Fence | opening: Str | closing: Str {
+  backticks | "```diff"    | "```"
+  tildes    | "~~~diff"    | "~~~"
+  untidy    | "```` Diff " | "````` "
+}
+
+// Markdown that's before a snippet, and has no effect on the program. Where it has DECOY, there's a
+// heading and a snippet that the pupil doesn't see, or isn't meant to follow.
+table Aside         | text: Str {
+  comment           | "<!-- old\nDECOY\n-->"
+  second_comment    | "<!-- x --> <!-- old\nDECOY\n-->"
+  reopened_comment  | "<!--\nDECOY\n--> <!--\n\nDECOY\n-->"
+  comment_in_html   | "<details><!--\nDECOY\n--></details>"
+  closed_comments   | "<!-- x --> <!-- y -->"
+  fence_in_comment  | "<!--\n```diff\n-->"
+  comment_start     | "A comment begins with `<!--`."
+  comment_end       | "It ends with `-->`."
+  plain_code        | "```\n+go()\n```"
+  python            | "```python\n# No heading\ngo()\n```"
+  comment_in_code   | "```html\n<!--\n```"
+  snippet_in_code   | "````markdown\nDECOY\n````"
+  snippet_in_tildes | "~~~\nDECOY\n~~~"
+}
+
+const decoy = "# Decoy\n```diff\n+decoy()\n```"
+
+data Draft {
+  start: u8,
+  moves: List<Move>,
+  begins_step: Bool,
+  asides: List<(Aside, Container)>,
+  container: Container,
+  fence: Fence,
+}
 
 fn write_snippet(program: [Text], draft: Draft) -> List<Text> {
   var shown = List<Text>(), at = Int(draft.start) % (program.size + 1)
@@ -88,6 +143,11 @@ fn Example.write(edit self, text: Str) {
   @expected.add(text)
 }
 
+fn Example.expect_note(edit self, label: Str, container: Container) {
+  blank = container.margin.trim_end()
+  @expected.add("{blank}\n{container.margin}> **{label}:**\n{blank}\n")
+}
+
 fn model_checkpoint(number: Int, program: [Text]) -> Text {
   if program.is_empty() {
     return "**Checkpoint {number}.** Your program should now be empty.\n"
@@ -98,27 +158,35 @@ fn model_checkpoint(number: Int, program: [Text]) -> Text {
     + "{fence}\n{program.join("\n")}\n{fence}\n"
 }
 
-fn write_lesson(starter: [Text], drafts: [Draft]) -> Example {
+// Most long lessons would soon have a mismatch, so a careful author empties each snippet that has
+// one.
+fn write_lesson(starter: [Text], drafts: [Draft], is_careful: Bool) -> Example {
   var example = Example {}, program = copy starter, is_verified = true, step = 0
   for index, draft in drafts {
     if index == 0 or draft.begins_step {
       step += 1
       example.write("# Step {step}\n")
-      if not is_verified { example.expected.add("\n> **Unverified:**\n\n") }
+      if not is_verified { example.expect_note("Unverified", :page) }
     }
 
-    shown = write_snippet(program, draft)
-    example.write("```diff\n{shown.map(line => "{line}\n").join("")}```\n")
+    for (aside, container) in draft.asides.first_items(3) {
+      example.write("{container.wrap(aside.text.replace("DECOY", decoy))}\n")
+    }
+
+    var shown = write_snippet(program, draft)
+    if is_careful and model_apply(program, shown) is none { shown = [] }
+    code = shown.map(line => "{line}\n").join("")
+    example.write(draft.container.wrap("{draft.fence.opening}\n{code}{draft.fence.closing}"))
     if is_verified and model_apply(program, shown) is some(next) {
       program = next
       example.applied.push(shown)
-      example.expected.add("\n> **Where:**\n\n")
+      example.expect_note("Where", draft.container)
     } else if is_verified {
       is_verified = false
-      example.expected.add("\n> **Mismatch:**\n\n")
+      example.expect_note("Mismatch", draft.container)
     }
 
-    example.write("Try it.\n\n")
+    example.write("{draft.container.margin}Try it.\n\n")
     is_last = index + 1 == drafts.size
     if is_verified and (is_last or drafts[index + 1].begins_step) {
       example.expected.add(model_checkpoint(step, program))
@@ -135,17 +203,39 @@ fn printed(lesson_text: Str, starter: [Text]) -> Text {
   printing.annotate(lesson, following.follow(program, lesson.steps))
 }
 
-fn without_details(output: Str) -> Text {
-  var kept = ""
+// Cuts each note down to its label, and also returns the whole hints, without their margins.
+fn without_details(output: Str) -> (Text, List<Text>) {
+  var kept = "", hints = List<Text>(), hint_margin: Str? = none
   for line in output.lines() {
-    if line.starts_with("> **") {
-      kept.add("{line.cut(':').0}:**\n")
-    } else if not line.starts_with(">") {
-      kept.add("{line}\n")
+    if hint_margin is some(margin) and line.starts_with("{margin}>") {
+      hints[hints.size - 1].add("\n{line[margin.size..]}")
+      continue
     }
+
+    hint_margin = none
+    if line.find_bytes("> **Where:**") is some(at) {
+      hint_margin = line[..at]
+      hints.push(line[at..])
+    }
+
+    (label, details) = line.cut_text(":** ")
+    kept.add(if details is none { "{line}\n" } else { "{label}:**\n" })
   }
 
-  kept
+  (kept, hints)
+}
+
+fn compare_with_model(starter: [Text], drafts: [Draft], is_careful: Bool) {
+  example = write_lesson(starter, drafts, is_careful)
+  (outline, hints) = without_details(printed(example.lesson, starter))
+  expect outline == example.expected
+
+  var program = copy starter
+  for index, shown in example.applied {
+    expected = model_apply(program, shown)
+    obey(edit program, hints[index], shown)
+    expect program == expected
+  }
 }
 
 test "the printed lesson agrees with the model, and its hints lead to the same program" (
@@ -153,16 +243,29 @@ test "the printed lesson agrees with the model, and its hints lead to the same p
   drafts: List<Draft>,
 ) {
   starter: List<Text> = codes.first_items(8).map(code => copy code.text)
-  example = write_lesson(starter, drafts)
-  output = printed(example.lesson, starter)
-  expect without_details(output) == example.expected
+  for is_careful in [false, true] { compare_with_model(starter, drafts, is_careful) }
+}
 
-  hints = output.split_text("\n\n").filter(paragraph => paragraph.starts_with("> **Where:**"))
-  var program = starter
-  for index, shown in example.applied {
-    expected = model_apply(program, shown)
-    obey(edit program, hints[index], shown)
-    expect program == expected
+test "no aside adds a snippet or hides one, in any list or quote" {
+  for aside in Aside.all {
+    for around_aside in Container.all {
+      for container in Container.all {
+        draft = Draft {
+          start: 0,
+          moves: [:keep, :add(:indented)],
+          begins_step: false,
+          asides: [(aside, around_aside)],
+          container,
+          fence: :backticks,
+        }
+
+        compare_with_model(
+          ["go()"],
+          Fence.all.map(fence => Draft { ..draft, fence }),
+          is_careful: false,
+        )
+      }
+    }
   }
 }
 
@@ -183,6 +286,8 @@ table Piece     | text: Str {
   accent        | "é"
   comment       | "<!--"
   comment_end   | "-->"
+  tag           | "<div"
+  tab           | "\t"
 }
 
 test "any Markdown is either refused or printed whole" (pieces: List<Piece>) {
