@@ -20,11 +20,41 @@ pub table Flaw   | message: Str {
 // A flaw in the Markdown that could hide a snippet, or change what's in one.
 pub data Unreadable { flaw: Flaw, line_number: Int }
 
+spec fn is_behind_margin(written: Text, margin: Str, line: Line) -> Bool {
+  written.bytes == margin.bytes + line.text.bytes
+    or line.text.is_empty() and written.trim_end() == margin.trim_end()
+}
+
+// Whether a snippet has each of the lesson's lines between its fences, less the margin, and no
+// other.
+spec fn is_written_in(lines: [Text], snippet: Snippet) -> Bool {
+  first = snippet.start + 1
+  0 < first
+    and first + snippet.lines.size + 1 == snippet.end
+    and snippet.end <= lines.size
+    and every i, line in snippet.lines {
+      line.origin is :lesson(number)
+        and number == first + i + 1
+        and is_behind_margin(lines[first + i], snippet.margin, line)
+    }
+}
+
+spec fn are_written_in(lines: [Text], shown: [Snippet]) -> Bool {
+  every snippet in shown { is_written_in(lines, snippet) }
+}
+
 pub fn parse(text: Str) -> Lesson {
+  claim if succeeds {
+    every found in result.steps { are_written_in(result.lines, found.snippets) }
+  }
+
   lines: List<Text> = text.lines().map(line => copy line)
   var steps = List<Step>(), step = Step { title: none, start: 0, end: lines.size }, at = 0
   var is_html = false
   while at < lines.size {
+    invariant at >= 0 and are_written_in(lines, step.snippets)
+    invariant every found in steps { are_written_in(lines, found.snippets) }
+
     // A block of HTML runs from its first tag to a blank line.
     content = lines[at][margin_size(lines[at])..]
     is_html = not content.is_empty() and (is_html or begins_html_block(content))
@@ -142,6 +172,8 @@ fn margin_size(line: Str) -> Int {
 
 // Returns the index after the fence that closes the block.
 fn end_of_block(lines: [Text], start: Int, fence: Fence) -> Int {
+  claim if succeeds { start + 2 <= result <= lines.size }
+
   for at in start + 1..lines.size {
     line = lines[at].strip_prefix(fence.margin) else lines[at]
     indent = line.skip(0, " ")
@@ -173,6 +205,15 @@ fn snippet_language(info: Str) -> Text? {
 }
 
 fn lines_inside(lines: [Text], start: Int, end: Int, margin: Str) -> List<Line> {
+  claim if succeeds {
+    result.size == max(end - start, 0) and every i, line in result {
+      line.origin is :lesson(number)
+        and number == start + i + 1
+        and lines.get(start + i) is some(written)
+        and is_behind_margin(written, margin, line)
+    }
+  }
+
   var inside = List<Line>()
   for at in start..end {
     // Editors trim the end of the margin from a blank line.

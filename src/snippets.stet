@@ -6,6 +6,9 @@ pub type Origin = starter(Int) | lesson(Int)
 pub data Line { text: Text, origin: Origin }
 
 pub fn starter_lines(text: Str) -> List<Line> {
+  claim result.size == text.lines().size
+    and every at, line in result { line.text == text.lines()[at] }
+
   lines = text.lines()
   List.filled_by(lines.size, at => Line { text: lines[at], origin: :starter(at + 1) })
 }
