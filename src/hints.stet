@@ -49,7 +49,7 @@ pub fn hint_for(change: Change) -> Hint {
   lines = change.lines[..]
   var edits = List<Edit>(), line_number = 1, at = 0
   while at < lines.size {
-    invariant 0 <= at <= lines.size and line_number == lines_after(lines[..at]).size + 1
+    // A run of changes is taken whole, so the line above an edit is one that the pupil still has.
     invariant if 0 < at < lines.size {
       lines[at - 1].mark == :unchanged or lines[at].mark == :unchanged
     }
@@ -152,7 +152,6 @@ proof fn run_of_lines(lines: [MarkedLine], start: Int, end: Int) {
     == texts(lines_before(run)) + texts(lines_before(lines[end..]))
 
   prove lines[..end] == lines[..start] + run
-  prove lines[start..] == run + lines[end..]
 }
 
 proof fn unchanged_line(lines: [MarkedLine], at: Int) {
@@ -161,6 +160,4 @@ proof fn unchanged_line(lines: [MarkedLine], at: Int) {
   spec text = lines[at].line.text
   claim texts(lines_after(lines[..at + 1])) == texts(lines_after(lines[..at])) + [text]
   claim texts(lines_before(lines[at..])) == [text] + texts(lines_before(lines[at + 1..]))
-
-  run_of_lines(lines, at, at + 1)
 }

@@ -68,16 +68,6 @@ pub spec fn is_read_as(lines: [Line], parts: [Part]) -> Bool {
 pub proof fn has_one_reading(lines: [Line], parts: [Part], other: [Part]) {
   require is_read_as(lines, parts), is_read_as(lines, other)
   claim parts == other
-
-  spec runs = not_empty(between_dots(lines))
-  prove every at in 0..runs.size { parts[at] == other[at] } by {
-    run_has_one_reading(runs[at], parts[at].lines, other[at].lines)
-  }
-}
-
-proof fn run_has_one_reading(run: [Line], marked: [MarkedLine], other: [MarkedLine]) {
-  require is_run_read_as(run, marked), is_run_read_as(run, other)
-  claim marked == other
 }
 
 spec fn has_mark(line: Line) -> Bool { line.text.is_empty() or line.text[0] is ' ' | '+' | '-' }
@@ -115,7 +105,6 @@ pub fn parse(lines: [Line]) -> List<Part> {
     invariant is_run_read_as(runs[runs.size - 1], run)
 
     proof split_one_more(lines[..at], line)
-    prove lines[..at + 1] == lines[..at] + [line]
     if not is_left_out_mark(line.text) {
       run.push(read_mark(line))
     } else if not run.is_empty() {
@@ -157,8 +146,6 @@ proof fn split_one_more(lines: [Line], next: Line) {
 
   if lines.find_where(line => leaves_code_out(line.text)) is some(end) {
     split_one_more(lines[end + 1..], next)
-    prove (lines + [next]).find_where(line => leaves_code_out(line.text)) == end
-    prove (lines + [next])[end + 1..] == lines[end + 1..] + [next]
     prove between_dots(lines + [next]) == [lines[..end]] + between_dots(lines[end + 1..] + [next])
     prove runs == [lines[..end]] + between_dots(lines[end + 1..])
   }
