@@ -43,8 +43,15 @@ spec fn part_way(lines: [MarkedLine], at: Int) -> [Text] {
   texts(lines_after(lines[..at])) + texts(lines_before(lines[at..]))
 }
 
+spec fn added_texts(lines: [MarkedLine]) -> [Text] {
+  lines.filter(marked => marked.mark == :added).map(marked => marked.line.text)
+}
+
 pub fn hint_for(change: Change) -> Hint {
   claim obeyed(texts(lines_before(change.lines)), result.edits) == texts(lines_after(change.lines))
+
+  // The pupil is asked to type just the added lines, in order.
+  claim result.edits.flat_map(next => next.added) == added_texts(change.lines)
 
   lines = change.lines[..]
   var edits = List<Edit>(), line_number = 1, at = 0
@@ -55,6 +62,7 @@ pub fn hint_for(change: Change) -> Hint {
     }
 
     invariant obeyed(texts(lines_before(lines)), edits) == part_way(lines, at)
+    invariant edits.flat_map(done => done.added) == added_texts(lines[..at])
 
     if lines[at].mark == :unchanged {
       proof unchanged_line(lines, at)
@@ -77,12 +85,15 @@ pub fn hint_for(change: Change) -> Hint {
 fn edit_for(lines: [MarkedLine], start: Int, end: Int, line_number: Int) -> Edit {
   proved require 0 <= start < end <= lines.size
   proved require start == 0 or lines[start - 1].mark == :unchanged
+  proved require every marked in lines[start..end] { marked.mark != :unchanged }
   proved require end == lines.size or lines[end].mark == :unchanged
   proved require line_number == lines_after(lines[..start]).size + 1
   claim edited(part_way(lines, start), result) == part_way(lines, end)
   claim lines_after(lines[..end]).size == lines_after(lines[..start]).size + result.added.size
+  claim added_texts(lines[..end]) == added_texts(lines[..start]) + result.added
 
   proof run_of_lines(lines, start, end)
+  proof run_of_changes(lines[start..end])
   proof if start > 0 { unchanged_line(lines, start - 1) }
   proof if end < lines.size { unchanged_line(lines, end) }
   run = lines[start..end]
@@ -150,6 +161,7 @@ proof fn run_of_lines(lines: [MarkedLine], start: Int, end: Int) {
     == texts(lines_after(lines[..start])) + texts(lines_after(run))
   claim texts(lines_before(lines[start..]))
     == texts(lines_before(run)) + texts(lines_before(lines[end..]))
+  claim added_texts(lines[..end]) == added_texts(lines[..start]) + added_texts(run)
 
   prove lines[..end] == lines[..start] + run
 }
@@ -160,4 +172,9 @@ proof fn unchanged_line(lines: [MarkedLine], at: Int) {
   spec text = lines[at].line.text
   claim texts(lines_after(lines[..at + 1])) == texts(lines_after(lines[..at])) + [text]
   claim texts(lines_before(lines[at..])) == [text] + texts(lines_before(lines[at + 1..]))
+}
+
+proof fn run_of_changes(run: [MarkedLine]) {
+  require every marked in run { marked.mark != :unchanged }
+  claim texts(lines_after(run)) == added_texts(run)
 }
