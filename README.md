@@ -48,17 +48,32 @@ unchanged lines is placed by the lines that it removes.
 
 ## What's proved, and what's tested
 
-Proved, for every program and snippet:
+Proved, for every program and lesson, of each call that returns:
 
-- A snippet applies only if it has exactly one place, and it's refused for having none or several
-  only when that's so.
-- Applying it adds and removes just the lines that it marks, and keeps all the others in order.
+- A snippet that's found has just the lesson's lines between its fences, less a list's or a quote's
+  margin.
+- Each of its lines is read as its mark and then exactly its code, white space included. None is
+  dropped, and each `...` ends a part. Reading fails exactly when a line has no mark.
+- A snippet applies exactly when it has one place, and the lines that it removes are there. It's
+  refused for having no place or several only when that's so.
+- Applying it makes the marked changes at that place, and leaves every other line as it was.
+- A checkpoint is the whole program: the starter after every snippet so far, in order. A mismatch is
+  at the first snippet that has a line with no mark, or doesn't fit the program built by then.
 - Every line in a checkpoint came in the starter file, or is a `+` line of that step or an earlier
   one.
-- A step is unverified, and has no checkpoint, exactly when an earlier one has a mismatch.
+- A step is unverified exactly when an earlier one has a mismatch, and then has no checkpoint.
+- Each snippet that applies has a list of edits, from which its hint is worded. Making them in order
+  gives the next program, and takes typing just the added lines. Each edit's line number, the line
+  above it, the lines that it deletes and whether it's at the end are true of the pupil's program.
 
-Only tested: reading the files, finding the steps and snippets in the Markdown, reading each line's
-mark, making the changes at the very place that was found, carrying the program through every
-snippet, the hints and explanations, and printing. Generated lessons are compared with a slow model
-that tries every place, and a simulated pupil follows their hints. Indexes and arithmetic are
-checked at run time where they aren't proved.
+The proofs stop short of the text that's read and printed. These are only tested:
+
+- **Finding the steps and snippets in the Markdown,** with their fences and margins, and so whether
+  the pupil sees a snippet. Generated lessons, with comments, lists, quotes and illustrations, are
+  compared with a slow model that tries every place. They aren't compared with a Markdown renderer.
+- **The words of a hint.** A simulated pupil follows them on those lessons, and checks each number,
+  quoted line, indentation and "at the very end".
+- **Printing** the whole lesson, with its checkpoints and its marks, which the same model checks.
+- **Explanations of a mismatch,** reading the files, `--checkpoint` and exit codes, by examples.
+
+Indexes and arithmetic are checked at run time where they aren't proved.
