@@ -144,6 +144,7 @@ proof fn split_one_more(lines: [Line], next: Line) {
       runs[..runs.size - 1] + [runs[runs.size - 1] + [next]]
     }
 
+  // The first run stays as it is, so the induction is on the lines after the first dots.
   if lines.find_where(line => leaves_code_out(line.text)) is some(end) {
     split_one_more(lines[end + 1..], next)
     prove between_dots(lines + [next]) == [lines[..end]] + between_dots(lines[end + 1..] + [next])
