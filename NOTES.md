@@ -12,8 +12,8 @@
 - **What do lessons look like?** The spec gives no format. They're taken to be Markdown, with
   snippets in `diff` code blocks, and a step under each heading.
 - **What is hidden from the pupil?** That depends on how the lesson is published. Only HTML comments
-  are taken to hide a snippet, and not `<div hidden>` or a style sheet. As in CommonMark, a `<!--` in
-  a sentence hides no code block, so a lesson about HTML can mention it.
+  are taken to hide a snippet, and not `<div hidden>` or a style sheet. As in CommonMark, a `<!--`
+  in a sentence hides no code block, so a lesson about HTML can mention it.
 - **Can a program have several files?** The spec speaks of one starter file, so a lesson builds one.
 - **Are checkpoint files saved?** The spec says that the command prints them, so it writes no files.
 
@@ -37,6 +37,8 @@
 - `…` leaves code out as `...` does. After a mark, either one is ordinary code.
 - White space at the end of a line has to match too, and a tab never matches spaces.
 - Code blocks other than `diff` are only illustrations. Snippets in lists and quotes count.
+- Indentation alone doesn't make a code block, so an indented fence or comment still counts as one.
+- Each line of a quoted snippet needs the margin of its opening fence, with any space after `>`.
 - Snippets and headings in an HTML comment are skipped, since the pupil never sees them. The comment
   has to begin a line, be on the line where another ends, or be in a block of HTML such as
   `<details>`.
