@@ -28,3 +28,9 @@ test "a line remembers where it was first written" {
   after = apply(program_of("a\nb"), parts_of(" b\n+x")).program_after()
   expect after.map(line => line.origin) == [:starter(1), :starter(2), :lesson(2)]
 }
+
+test "unchanged lines at two places are refused, even if the removed lines fit at only one" {
+  // At the other place, the removed line would be past the end, above the top, or out of order.
+  snippet = each(" go()\n-old()", "-old()\n go()", " go()\n+new()\n...\n-old()")
+  expect applied("go()\nold()\ngo()", snippet) fails :two_places(_, 0, 2)
+}

@@ -52,3 +52,8 @@ test "slips with the marks are pointed out" {
     .starts_with("To leave code out, move `...` (lesson line 3)")
   expect why("a\nb", " b\n...\n a").contains("is at line 1 of the program, which isn't below")
 }
+
+test "the line that's said to be at two places is at both" {
+  expect why("old()\ngo()\nx\ngo()", "-old()\n go()")
+    .starts_with("The code that starts at `go()` (lesson line 3) matches at both lines 2 and 4")
+}
