@@ -125,11 +125,20 @@ fn every_way(program: [Text], parts: [List<Text>]) -> List<List<Text>?> {
   ways
 }
 
+fn unchanged_stretch(part: [Text]) -> List<Text>? {
+  first = try part.find_where(line => line[0] == ' ')
+  last = try part.find_last_where(line => line[0] == ' ')
+  copy part[first..last + 1]
+}
+
 fn model_apply(program: [Text], shown: [Text]) -> List<Text>? {
   var parts: List<List<Text>> = [[]]
   for line in shown {
     if line == "..." { parts.push([]) } else { parts[parts.size - 1].push(line) }
   }
+
+  // The spec's rule is about the unchanged lines alone, wherever the other lines would fall.
+  if every_way(program, parts.filter_map(unchanged_stretch)).size != 1 { return none }
 
   [only] = every_way(program, parts.filter(part => not part.is_empty())) else return none
   only
@@ -244,6 +253,35 @@ test "the printed lesson agrees with the model, and its hints lead to the same p
 ) {
   starter: List<Text> = codes.first_items(8).map(code => copy code.text)
   for is_careful in [false, true] { compare_with_model(starter, drafts, is_careful) }
+}
+
+test "every short snippet applies to every short program just as in the model" {
+  snippet_lines: List<Text> = [" a", " b", "-a", "-b", "+c", "..."]
+  for starter in sequences(["a", "b"], 4) {
+    program = snippets.starter_lines(starter.join("\n"))
+    for shown in sequences(snippet_lines, 4) {
+      outcomes = following.follow(program, lessons.parse(fenced(shown)).steps)
+      found: List<Text>? = if outcomes[0] is :verified(checkpoint, _) {
+        checkpoint.map(line => line.text)
+      } else {
+        none
+      }
+
+      expect (starter, shown, found) == (starter, shown, model_apply(starter, shown))
+    }
+  }
+}
+
+fn fenced(shown: [Text]) -> Text { "```diff\n{shown.map(line => "{line}\n").join("")}```" }
+
+fn sequences(items: [Text], max_size: Int) -> List<List<Text>> {
+  var all: List<List<Text>> = [[]]
+  if max_size == 0 { return all }
+  for rest in sequences(items, max_size - 1) {
+    for item in items { all.push(rest + [item]) }
+  }
+
+  all
 }
 
 test "no aside adds a snippet or hides one, in any list or quote" {
