@@ -4,8 +4,9 @@
 
 - **Do removed lines help to place a snippet?** The spec says that the *unchanged* lines have to
   match one place, so where those match two, the snippet is refused even if its removed lines are at
-  only one of them. The spec doesn't cover code that shows no unchanged lines, such as `-speed = 1`
-  and then `+speed = 2`. That is placed by its removed lines, which have to match exactly one place.
+  only one of them. A removed line between two unchanged ones only says how far apart they are. The
+  spec doesn't cover code that shows no unchanged lines, such as `-speed = 1` and then `+speed = 2`.
+  That is placed by its removed lines, which have to match exactly one place.
 - **Where do added lines go if nothing is shown beside them?** They're refused, even after a `...`,
   unless there's only one place for them, as in an empty program. They could mean the end of a
   function as easily as the end of the program.

@@ -54,8 +54,8 @@ Proved, for every program and lesson, of each call that returns:
   margin.
 - Each of its lines is read as its mark and then exactly its code, white space included. None is
   dropped, and each `...` ends a part. Reading fails exactly when a line has no mark.
-- A snippet applies exactly when it has one place, and the lines that it removes are there. It's
-  refused for having no place or several only when that's so.
+- A snippet applies exactly when it has one place, its unchanged lines match nowhere else, and the
+  lines that it removes are there. It's refused for having no place or several only when that's so.
 - Applying it makes the marked changes at that place, and leaves every other line as it was.
 - A checkpoint is the whole program: the starter after every snippet so far, in order. A mismatch is
   at the first snippet that has a line with no mark, or doesn't fit the program built by then.

@@ -1,5 +1,5 @@
 // Applies a snippet to the program built so far.
-import ./placing { Pattern, is_place, matches_at, pattern_of }
+import ./placing { Pattern, is_place, matches_at, pattern_of, unchanged_patterns }
 import ./snippets { Line, MarkedLine, Part }
 
 // Why a snippet doesn't apply. The numbers are indexes of the program's lines.
@@ -55,6 +55,12 @@ spec fn has_one_place(program: [Line], patterns: [Pattern]) -> Bool {
   any starts: List<Int> { is_only_place(program, patterns, starts) }
 }
 
+spec fn has_two_places(program: [Line], patterns: [Pattern]) -> Bool {
+  any starts: List<Int> {
+    is_place(program, patterns, starts) and not is_only_place(program, patterns, starts)
+  }
+}
+
 spec fn expected(lines: [MarkedLine]) -> [MarkedLine] {
   lines.filter(marked => marked.mark != :added)
 }
@@ -74,9 +80,11 @@ spec fn fits_at(program: [Line], parts: [Part], starts: [Int]) -> Bool {
   is_only_place(program, parts.map(pattern_of), starts) and are_there(program, parts, starts)
 }
 
-// Whether a snippet has exactly one place, and the lines that it removes are there.
+// Whether a snippet has exactly one place, the lines that it removes are there, and its unchanged
+// lines match nowhere else.
 pub spec fn fits(program: [Line], parts: [Part]) -> Bool {
-  any starts: List<Int> { fits_at(program, parts, starts) }
+  not has_two_places(program, unchanged_patterns(parts))
+    and any starts: List<Int> { fits_at(program, parts, starts) }
 }
 
 pub spec fn texts(lines: [Line]) -> [Text] { lines.map(line => line.text) }
@@ -107,7 +115,7 @@ spec fn changed_at(program: [Line], parts: [Part], starts: [Int]) -> [Text] {
 
 // Whether a snippet fits, and making its changes at its one place gives exactly `after`.
 pub spec fn turns_into(program: [Line], parts: [Part], after: [Line]) -> Bool {
-  any starts: List<Int> {
+  fits(program, parts) and any starts: List<Int> {
     fits_at(program, parts, starts) and texts(after) == changed_at(program, parts, starts)
   }
 }
@@ -119,6 +127,7 @@ pub fn apply(program: [Line], parts: [Part]) -> Change {
   claim if succeeds { has_one_place(program, parts.map(pattern_of)) }
   claim if fails Mismatch.no_place(_) | Mismatch.two_places(_, _, _) {
     not has_one_place(program, parts.map(pattern_of))
+      or has_two_places(program, unchanged_patterns(parts))
   }
 
   // The change starts from the whole program, and adds and removes just what the snippet does.
@@ -138,6 +147,11 @@ pub fn apply(program: [Line], parts: [Part]) -> Change {
   // No line comes from anywhere else.
   claim if succeeds {
     every marked in result.lines { program.has(marked.line) or adds(parts, marked.line) }
+  }
+
+  anchors = unchanged_patterns(parts)
+  if placing.search(program, anchors) is :two_places(part, first, second) {
+    fail Mismatch.two_places(anchors[part], first, second)
   }
 
   patterns = parts.map(pattern_of)

@@ -17,6 +17,35 @@ pub fn pattern_of(part: Part) -> Pattern {
   }
 }
 
+// The stretch of each part from its first unchanged line to its last. The spec's one place is for
+// these, so the removed lines around them can't rule out a second.
+pub fn unchanged_patterns(parts: [Part]) -> List<Pattern> { parts.filter_map(unchanged_pattern) }
+
+fn unchanged_pattern(part: Part) -> Pattern? {
+  claim (result is none) == every marked in part.lines { marked.mark != :unchanged }
+  claim if result is some(pattern) {
+    pattern.placed_by == :unchanged
+      and pattern.lines.first()?.mark == :unchanged
+      and pattern.lines.last()?.mark == :unchanged
+      and any start in 0..=pattern_of(part).lines.size {
+        is_only_stretch(pattern_of(part).lines, start, pattern.lines)
+      }
+  }
+
+  lines = pattern_of(part).lines
+  first = try lines.find_where(marked => marked.mark == :unchanged)
+  last = try lines.find_last_where(marked => marked.mark == :unchanged)
+  Pattern { lines: lines[first..last + 1], placed_by: :unchanged }
+}
+
+// Whether `stretch` is the lines from `start` on, and no unchanged line is outside it.
+spec fn is_only_stretch(lines: [MarkedLine], start: Int, stretch: [MarkedLine]) -> Bool {
+  end = start + stretch.size
+  0 <= start and end <= lines.size and stretch == lines[start..end] and every i, marked in lines {
+    if marked.mark == :unchanged { start <= i < end }
+  }
+}
+
 pub spec fn matches_at(program: [Line], pattern: Pattern, start: Int) -> Bool {
   0 <= start <= program.size - pattern.lines.size and every i in 0..pattern.lines.size {
     if pattern.lines[i].mark == pattern.placed_by {
