@@ -89,3 +89,24 @@ test "Markdown that could hide a snippet is refused" {
   expect parse("<!--\n```diff\n+a\n```") fails Unreadable { flaw: :open_comment, line_number: 1 }
   expect parse("  ```diff\n+a\n  ```") fails Unreadable { flaw: :outside_margin, line_number: 2 }
 }
+
+test "an illustration ends where Markdown ends it, and hides no later snippet" {
+  illustration = each(
+    "> ```\n> out",
+    "> ```\n> out\n>```",
+    "1.  See:\n\n      ```\n      out\n    ```",
+    "1. See:\n\t```\n\tout\n    ```",
+    "The waves:\n\n    ~~~~~~",
+  )
+  text =
+    "{illustration}\n\n1.  Add:\n    ```diff\n    +a\n    ```\n\n```\nout\n```\n\n{illustration}"
+  expect outline(text) == "untitled: +a"
+}
+
+test "a forgotten closing fence doesn't hide a snippet in a list or a quote" {
+  snippet = each("> ```diff\n> +a\n> ```", "1.  Add:\n    ```diff\n    +a\n    ```")
+  expect parse("```text\nout\n\n{snippet}\n\n```text\nout\n```") fails Unreadable {
+    flaw: :open_block,
+    line_number: 1,
+  }
+}
