@@ -1,0 +1,118 @@
+// Builds lessons from blocks in nested lists and quotes, so it's known which steps and snippets the
+// pupil sees, and checks that just those are found.
+import ./lessons
+
+// What a list or a quote puts in front of its first line, and in front of its others.
+table Nest | opening: Str | margin: Str {
+  quote    | "> "         | "> "
+  dash     | "- "         | "  "
+  number   | "1. "        | "   "
+  wide     | "10)  "      | "     "
+}
+
+// Ways to write a margin that mean the same in Markdown.
+type Spelling = plain | tabs | tight | shifted
+
+fn Spelling.write(self, margin: Str, line: Str) -> Text {
+  if line.is_empty() { return margin.trim_end() }
+
+  match self {
+    :tabs if margin.starts_with("    ") => "\t{margin[4..]}{line}"
+    :tight if margin.ends_with("> ") and not line.starts_with(" ") => "{margin.trim_end()}{line}"
+    :shifted => "{margin}  {line}"
+    else => "{margin}{line}"
+  }
+}
+
+// Markdown that has no effect on the program. Where it has DECOY, there's a heading and a snippet
+// that the pupil doesn't see, or isn't meant to follow.
+table Aside       | text: Str {
+  sentence        | "Run it."
+  rule            | "* * *"
+  lazy_line       | "- A long\nline"
+  backticks       | "```\nout\n```"
+  tildes          | "~~~text\nout\n\n~~~"
+  fence_in_code   | "```\n    ```\n> ```\n```"
+  snippet_in_code | "````markdown\nDECOY\n````"
+  open_in_quote   | "> ```\n> out"
+  open_in_list    | "- ~~~\n  out"
+  indented_tildes | "    ~~~~~~"
+  indented_fence  | "    ```"
+  comment         | "<!-- old\nDECOY\n-->"
+}
+
+const decoy = "# Decoy\n```diff\n+decoy\n```"
+
+type Block = heading | snippet(Layout) | aside(Aside, Layout)
+
+// The last line is spelled by itself, since it's often a closing fence.
+data Layout { nests: List<Nest>, spelling: Spelling, last_spelling: Spelling }
+
+fn Layout.wrap(self, block: Str) -> Text {
+  nests = @nests.first_items(3)
+  margin = nests.map(nest => nest.margin).join("")
+  var text = "{nests.map(nest => nest.opening).join("")}Look:\n{margin.trim_end()}\n"
+  lines = block.lines()
+  for index, line in lines {
+    spelling = if index + 1 == lines.size { @last_spelling } else { @spelling }
+    text.add("{spelling.write(margin, line)}\n")
+  }
+
+  text
+}
+
+// Each heading and snippet is named by its index, and each snippet is listed with its heading.
+fn check_found(blocks: [Block]) {
+  var text = "", title = "none", expected = List<Text>()
+  for index, block in blocks {
+    match block {
+      :heading => {
+        title = "Step {index}"
+        text.add("## {title}\n")
+      }
+      :snippet(layout) => {
+        text.add(layout.wrap("```diff\n+{index}\n```"))
+        expected.push("{title}: +{index}")
+      }
+      :aside(aside, layout) => text.add(layout.wrap(aside.text.replace("DECOY", decoy)))
+    }
+
+    text.add("\n")
+  }
+
+  var found = List<Text>()
+  for step in lessons.parse(text).steps {
+    for snippet in step.snippets {
+      found.push("{step.title else "none"}: {snippet.lines.map(line => line.text).join(",")}")
+    }
+  }
+
+  expect found == expected
+}
+
+test "just the steps and snippets that the pupil sees are found" (blocks: List<Block>) {
+  check_found(blocks)
+}
+
+test "no two asides hide the snippet between them, however they're laid out" {
+  plain = Layout { nests: [], spelling: :plain, last_spelling: :plain }
+  nestings: List<List<Nest>> = [[], [:quote], [:dash], [:wide], [:number, :quote], [:quote, :wide]]
+  for nests in nestings {
+    for spelling in Spelling.all {
+      for last_spelling in Spelling.all {
+        layout = Layout { nests, spelling, last_spelling }
+        for first in Aside.all {
+          for second in Aside.all {
+            check_found([
+              :aside(first, layout),
+              :heading,
+              :snippet(layout),
+              :snippet(plain),
+              :aside(second, layout),
+            ])
+          }
+        }
+      }
+    }
+  }
+}
