@@ -39,12 +39,14 @@
 - White space at the end of a line has to match too, and a tab never matches spaces.
 - Code blocks other than `diff` are only illustrations. Snippets in lists and quotes count.
 - Indentation alone doesn't make a code block, so an indented fence or comment still counts as one.
+- A code block's closing fence has to be in the same list item or quote. An illustration that has
+  none ends with its item, its quote or its indented code.
 - Each line of a quoted snippet needs the margin of its opening fence, with any space after `>`.
 - Snippets and headings in an HTML comment are skipped, since the pupil never sees them. The comment
   has to begin a line, be on the line where another ends, or be in a block of HTML such as
   `<details>`.
 - A lesson is refused with exit code 2, and isn't printed, if it has no snippets, a code block or a
-  comment that's never closed, or a snippet's line that's outside its block's indentation.
+  comment that never ends, or a snippet's line that's outside its block's indentation.
 - A hint's line numbers are those that the pupil sees after making the changes above it.
 - `--checkpoint N` succeeds if that step is verified, even if a later one has a mismatch. If it
   isn't, no program is printed, and the exit code is 1.

@@ -1,4 +1,5 @@
 // Finds the steps and the snippets in a lesson's Markdown.
+import ./markdown { Fence, Reader, heading_title, opening_fence }
 import ./snippets { Line }
 
 // `start` and `end` are the range of the lesson's lines that hold it, with both fences. The margin
@@ -50,26 +51,21 @@ pub fn parse(text: Str) -> Lesson {
 
   lines: List<Text> = text.lines().map(line => copy line)
   var steps = List<Step>(), step = Step { title: none, start: 0, end: lines.size }, at = 0
-  var is_html = false
+  var reader = Reader.new(), is_html = false
   while at < lines.size {
     invariant at >= 0 and are_written_in(lines, step.snippets)
     invariant every found in steps { are_written_in(lines, found.snippets) }
 
     // A block of HTML runs from its first tag to a blank line.
-    content = lines[at][margin_size(lines[at])..]
+    content = reader.read(lines[at])
     is_html = not content.is_empty() and (is_html or begins_html_block(content))
 
-    if opening_fence(lines[at]) is some(fence) {
-      end = end_of_block(lines, at, fence)
+    if opening_fence(content) is some(fence) {
+      end = end_of_block(lines, at, fence, reader)
       if snippet_language(fence.info) is some(language) {
-        inside = lines_inside(lines, at + 1, end - 1, fence.margin)
-        step.snippets.push(Snippet {
-          lines: inside,
-          language,
-          margin: fence.margin,
-          start: at,
-          end,
-        })
+        margin = margin_below(lines[at].cut_text(fence.bar).0)
+        inside = lines_inside(lines, at + 1, end - 1, margin)
+        step.snippets.push(Snippet { lines: inside, language, margin, start: at, end })
       }
 
       at = end
@@ -124,25 +120,10 @@ fn begins_html_block(content: Str) -> Bool {
   block_tags.words().any(word => word == name)
 }
 
-fn heading_title(line: Str) -> Text? {
-  indent = line.skip(0, " ")
-  end = line.skip(indent, "#")
-  if indent > 3 or end - indent is not 1..=6 { return none }
-  if line.get(end) is some(next) and not next.is_space() { return none }
-  line[end..].trim()
-}
-
-data Fence { margin: Text, bar: Text, info: Text }
-
-fn opening_fence(line: Str) -> Fence? {
-  start = margin_size(line)
-  end = bar_end(line, start)
-  info = line[end..].trim()
-  if end - start < 3 or line[start] == '`' and info.has('`') { return none }
-
-  // A list's bullet or number is only on its first line. A tab after it takes up its room too.
+// A list's bullet or number is only on its first line. A tab after it takes up its room too.
+fn margin_below(first_margin: Str) -> Text {
   var margin = "", bullet_size = 0
-  for c in line[..start].chars {
+  for c in first_margin.chars {
     if c is ' ' | '\t' | '>' {
       if c == ' ' { margin.add(" ".repeat(bullet_size)) }
       margin.push_char(c)
@@ -152,46 +133,46 @@ fn opening_fence(line: Str) -> Fence? {
     }
   }
 
-  Fence { margin, bar: line[start..end], info }
+  margin
 }
 
-const indent_or_quote = ascii_set(" \t>")
-const digits = ascii_set("0123456789")
+// Returns the index after a code block. A snippet has to be closed by a fence, but an illustration
+// may end with the list, the quote or the indented code that it's in.
+fn end_of_block(lines: [Text], start: Int, fence: Fence, reader: Reader) -> Int {
+  require 0 <= start < lines.size
+  claim if succeeds { start < result <= lines.size }
+  claim if succeeds and snippet_language(fence.info) is not none { start + 2 <= result }
 
-// Counts the bytes of indentation, quote marks, bullets and list numbers that begin a line.
-fn margin_size(line: Str) -> Int {
-  var size = line.skip(0, indent_or_quote)
-  loop {
-    at = line.skip(size, digits)
-    mark = line.get(at) else return size
-    is_item = if at == size { mark is '-' | '+' | '*' } else { mark is '.' | ')' }
-    if not is_item or line.get(at + 1) is not some(' ' | '\t') { return size }
-    size = line.skip(at + 1, indent_or_quote)
-  }
-}
-
-// Returns the index after the fence that closes the block.
-fn end_of_block(lines: [Text], start: Int, fence: Fence) -> Int {
-  claim if succeeds { start + 2 <= result <= lines.size }
-
+  is_snippet = snippet_language(fence.info) is not none
+  never_closed = Unreadable { flaw: :open_block, line_number: start + 1 }
   for at in start + 1..lines.size {
-    line = lines[at].strip_prefix(fence.margin) else lines[at]
-    indent = line.skip(0, " ")
-    if indent > 3 or not line[indent..].starts_with(fence.bar) { continue }
+    line = reader.inside(lines[at]) else {
+      if is_snippet {
+        fail Unreadable { flaw: :outside_margin, line_number: at + 1 }
+      }
 
-    info = line[bar_end(line, indent)..].trim()
-    if info.is_empty() { return at + 1 }
+      return at
+    }
 
-    // A snippet begins here, so this block's closing fence was forgotten, and it would hide that
-    // one.
-    if snippet_language(info) is not none { break }
+    if info_after(line, fence.bar) == "" { return at + 1 }
+
+    // If a snippet begins here, this block's closing fence was forgotten, and it would hide that
+    // one. In a snippet, what looks like a margin is a mark and its code.
+    content = if is_snippet { line } else { markdown.without_margin(line) }
+    if info_after(content, fence.bar) is some(info) and snippet_language(info) is not none {
+      fail never_closed
+    }
   }
 
-  fail Unreadable { flaw: :open_block, line_number: start + 1 }
+  if is_snippet or not reader.is_nested() { fail never_closed }
+  lines.size
 }
 
-// Returns where the run of backticks or of tildes that begins at `start` ends.
-fn bar_end(line: Str, start: Int) -> Int { max(line.skip(start, "`"), line.skip(start, "~")) }
+// Returns none unless the line is a fence like `bar`, and at least as long.
+fn info_after(line: Str, bar: Str) -> Text? {
+  fence = try opening_fence(line)
+  if fence.bar.starts_with(bar) { fence.info } else { none }
+}
 
 // Returns none if the block isn't a snippet, and "" if it's one that names no language.
 fn snippet_language(info: Str) -> Text? {

@@ -1,0 +1,150 @@
+// Follows Markdown's lists and quotes line by line, since they decide where a block ends.
+//
+// It keeps to CommonMark, except that a fence counts however far it's indented, as it does for
+// publishers that indent their tips and tabs. So indented code is a container too.
+
+type Container = quote | item(width: Int) | indent
+
+pub type Reader { containers: List<Container>, is_in_paragraph: Bool }
+
+pub data Fence { bar: Text, info: Text }
+
+pub fn Reader.new() -> Reader { Reader { containers: [], is_in_paragraph: false } }
+
+// Takes the next line that's outside any code block or comment, and returns it without its margin.
+pub fn Reader.read(edit self, written: Str) -> Text {
+  line = with_spaces(written)
+  (kept, start) = continued(@containers, line)
+  (opened, content) = open_containers(line[start..])
+
+  // A paragraph's later lines needn't have its margin.
+  is_text = is_plain_text(content)
+  if is_text and @is_in_paragraph and opened.all(container => container is :indent) {
+    return content
+  }
+
+  @containers.truncate(kept)
+  @containers.append(opened)
+  @is_in_paragraph = is_text and not @containers.has(:indent)
+  content
+}
+
+pub fn Reader.is_nested(self) -> Bool { not @containers.is_empty() }
+
+// Returns a line without the margins of the open containers, or none if it ends one of them.
+pub fn Reader.inside(self, written: Str) -> Text? {
+  line = with_spaces(written)
+  (kept, start) = continued(@containers, line)
+  if kept < @containers.size { return none }
+  line[start..]
+}
+
+// Returns a line without its indentation, quote marks, bullets and list numbers.
+pub fn without_margin(line: Str) -> Text { open_containers(line).1 }
+
+// Replaces each tab with spaces up to the next stop, and trims the end.
+fn with_spaces(written: Str) -> Text {
+  var line = ""
+  for piece in written.split('\t') {
+    line.add(piece)
+    line.add(" ".repeat(4 - line.size % 4))
+  }
+
+  line.trim_end()
+}
+
+// Counts the containers that go on in this line, and the bytes of their margins.
+fn continued(containers: [Container], line: Str) -> (Int, Int) {
+  var at = 0
+  for index, container in containers {
+    rest = line[at..]
+    size = match container {
+      :quote => quote_mark_size(rest)
+      :item(width) => indent_size(rest, width)
+      :indent => indent_size(rest, 4)
+    }
+
+    at += size else return (index, at)
+  }
+
+  (containers.size, at)
+}
+
+// Returns the containers that begin on a line, and what follows their marks.
+fn open_containers(line: Str) -> (List<Container>, Text) {
+  var opened = List<Container>(), at = 0
+  loop {
+    rest = line[at..]
+    if rest.starts_with("    ") {
+      opened.push(:indent)
+      at += 4
+    } else if quote_mark_size(rest) is some(size) {
+      opened.push(:quote)
+      at += size
+    } else if bullet_width(rest) is some(width) {
+      opened.push(:item(width))
+      at += min(width, rest.size)
+    } else {
+      return (opened, rest.trim_start())
+    }
+  }
+}
+
+// A blank line needs no indentation.
+fn indent_size(line: Str, width: Int) -> Int? {
+  if line.is_empty() { return 0 }
+  if line.first_bytes(width).skip(0, " ") == width { width } else { none }
+}
+
+fn quote_mark_size(line: Str) -> Int? {
+  at = line.skip(0, " ")
+  if at > 3 or line.get(at) != '>' { return none }
+  if line.get(at + 1) == ' ' { at + 2 } else { at + 1 }
+}
+
+const digits = ascii_set("0123456789")
+
+// Returns the column where the text of a list's item begins.
+fn bullet_width(line: Str) -> Int? {
+  start = line.skip(0, " ")
+  at = line.skip(start, digits)
+  mark = try line.get(at)
+  is_bullet = if at == start { mark is '-' | '+' | '*' } else { mark is '.' | ')' }
+  if not is_bullet or is_rule(line) { return none }
+
+  // After more than four spaces, the item begins with indented code.
+  end = line.skip(at + 1, " ")
+  spaces = end - (at + 1)
+  if spaces == 0 and end < line.size { return none }
+  if spaces is 1..=4 { end } else { at + 2 }
+}
+
+fn is_plain_text(content: Str) -> Bool {
+  not content.is_empty()
+    and opening_fence(content) is none
+    and heading_title(content) is none
+    and not is_rule(content)
+}
+
+fn is_rule(line: Str) -> Bool {
+  mark = line.trim_start().get(0) else return false
+  mark is '-' | '*' | '_'
+    and line.bytes.all(c => c == mark or c == ' ')
+    and line.bytes.count(c => c == mark) >= 3
+}
+
+pub fn heading_title(line: Str) -> Text? {
+  indent = line.skip(0, " ")
+  end = line.skip(indent, "#")
+  if indent > 3 or end - indent is not 1..=6 { return none }
+  if line.get(end) is some(next) and not next.is_space() { return none }
+  line[end..].trim()
+}
+
+pub fn opening_fence(line: Str) -> Fence? {
+  start = line.skip(0, " ")
+  end = max(line.skip(start, "`"), line.skip(start, "~"))
+  info = line[end..].trim()
+  if start > 3 or end - start < 3 or line[start] == '`' and info.has('`') { return none }
+  Fence { bar: line[start..end], info }
+}
