@@ -110,3 +110,16 @@ test "a forgotten closing fence doesn't hide a snippet in a list or a quote" {
     line_number: 1,
   }
 }
+
+test "a comment's mark in indented code hides nothing below that code" {
+  code = each("Type:\n\n    <!--", "Type:\n\n\t<!--", "1. Type:\n\n       <div> <!--")
+  expect outline("{code}\n\n```diff\n+a\n```\nEnd it with:\n\n    -->") == "untitled: +a"
+}
+
+test "a block of HTML ends with its list item" {
+  expect outline("- <p>Hi</p>\n- Type `<!--`.\n```diff\n+a\n```\nType `-->`.") == "untitled: +a"
+}
+
+test "any tag on a line of its own begins a block of HTML" {
+  expect outline("<img src=\"a.png\">\n<br><!-- old\n```diff\n+a\n```\n-->") == ""
+}
