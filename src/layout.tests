@@ -39,6 +39,17 @@ table Aside       | text: Str {
   indented_tildes | "    ~~~~~~"
   indented_fence  | "    ```"
   comment         | "<!-- old\nDECOY\n-->"
+  comment_in_html | "<details>\n    <!-- old\nDECOY\n--></details>"
+  comment_at_tag  | "<img src=a.png>\n<br><!--\nDECOY\n-->"
+  indented_decoy  | "    <!--\n    ```diff\n    +decoy\n    ```\n    -->"
+  indented_start  | "    <!--"
+  indented_html   | "    <div>\n    <!--"
+  indented_end    | "    -->"
+  start_in_text   | "Type `<!--`."
+  start_below_tag | "Look at\n<img src=a.png>\nand type `<!--`."
+  start_after_url | "<https://example.com>\nexplains `<!--`."
+  start_in_item   | "- <p>Hi</p>\n- Type `<!--`."
+  start_past_html | "> <div>\nType `<!--`."
 }
 
 const decoy = "# Decoy\n```diff\n+decoy\n```"
