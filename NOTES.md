@@ -38,13 +38,14 @@
 - `…` leaves code out as `...` does. After a mark, either one is ordinary code.
 - White space at the end of a line has to match too, and a tab never matches spaces.
 - Code blocks other than `diff` are only illustrations. Snippets in lists and quotes count.
-- Indentation alone doesn't make a code block, so an indented fence or comment still counts as one.
+- An indented fence counts, even where CommonMark would show it as indented code. A comment that
+  begins in indented code hides nothing below that code.
 - A code block's closing fence has to be in the same list item or quote. An illustration that has
   none ends with its item, its quote or its indented code.
 - Each line of a quoted snippet needs the margin of its opening fence, with any space after `>`.
 - Snippets and headings in an HTML comment are skipped, since the pupil never sees them. The comment
   has to begin a line, be on the line where another ends, or be in a block of HTML such as
-  `<details>`.
+  `<details>` or a tag on a line of its own.
 - A lesson is refused with exit code 2, and isn't printed, if it has no snippets, a code block or a
   comment that never ends, or a snippet's line that's outside its block's indentation.
 - A hint's line numbers are those that the pupil sees after making the changes above it.

@@ -48,7 +48,7 @@ table Aside       | text: Str {
   start_in_text   | "Type `<!--`."
   start_below_tag | "Look at\n<img src=a.png>\nand type `<!--`."
   start_after_url | "<https://example.com>\nexplains `<!--`."
-  start_in_item   | "- <p>Hi</p>\n- Type `<!--`."
+  start_in_item   | "- <p>Hi</p>\n- Type `<!--`\nfirst."
   start_past_html | "> <div>\nType `<!--`."
 }
 

@@ -1,5 +1,6 @@
 // Finds the steps and the snippets in a lesson's Markdown.
 import ./markdown { Fence, Reader, heading_title, opening_fence }
+import ./raw_html
 import ./snippets { Line }
 
 // `start` and `end` are the range of the lesson's lines that hold it, with both fences. The margin
@@ -51,16 +52,13 @@ pub fn parse(text: Str) -> Lesson {
 
   lines: List<Text> = text.lines().map(line => copy line)
   var steps = List<Step>(), step = Step { title: none, start: 0, end: lines.size }, at = 0
-  var reader = Reader.new(), is_html = false
+  var reader = Reader.new()
   while at < lines.size {
     invariant at >= 0 and are_written_in(lines, step.snippets)
     invariant every found in steps { are_written_in(lines, found.snippets) }
 
-    // A block of HTML runs from its first tag to a blank line.
-    content = reader.read(lines[at])
-    is_html = not content.is_empty() and (is_html or begins_html_block(content))
-
-    if opening_fence(content) is some(fence) {
+    kind = reader.read(lines[at])
+    if kind is :fence(fence) {
       end = end_of_block(lines, at, fence, reader)
       if snippet_language(fence.info) is some(language) {
         margin = margin_below(lines[at].cut_text(fence.bar).0)
@@ -69,9 +67,9 @@ pub fn parse(text: Str) -> Lesson {
       }
 
       at = end
-    } else if content.starts_with("<!--") or is_html and opens_comment(content) {
+    } else if kind is :html and raw_html.leaves_comment_open(lines[at], false) {
       // The pupil never sees a comment, so a snippet inside one doesn't count.
-      at = end_of_comments(lines, at)
+      at = end_of_comments(lines, at, reader)
     } else {
       if heading_title(lines[at]) is some(title) {
         steps.push(Step { ..step, end: at })
@@ -87,37 +85,18 @@ pub fn parse(text: Str) -> Lesson {
   Lesson { lines, steps }
 }
 
-// Returns the index after the first line, from `start` on, that leaves no comment open.
-fn end_of_comments(lines: [Text], start: Int) -> Int {
-  var at = start
-  while opens_comment(lines[at]) {
-    distance = lines[at + 1..].find_where(line => line.contains("-->"))
-      else fail Unreadable { flaw: :open_comment, line_number: at + 1 }
-    at += distance + 1
+// Returns the index after the first line that leaves no comment open, given that `start` leaves
+// one. In indented code it's only the text of a comment, so it ends with that code at the latest.
+fn end_of_comments(lines: [Text], start: Int, reader: Reader) -> Int {
+  var opened_at = start
+  for at in start + 1..lines.size {
+    if reader.is_indented() and reader.inside(lines[at]) is none { return at }
+    if not raw_html.leaves_comment_open(lines[at], true) { return at + 1 }
+    if lines[at].contains("-->") { opened_at = at }
   }
 
-  at + 1
-}
-
-// Whether a comment begins on this line, and doesn't end on it.
-fn opens_comment(line: Str) -> Bool {
-  line.split_text("-->").last() is some(rest) and rest.contains("<!--")
-}
-
-// The tags that CommonMark takes for the start of a block. Others, such as <kbd>, begin a sentence.
-const block_tags = """
-  address article aside base basefont blockquote body caption center col colgroup dd details dialog
-  dir div dl dt fieldset figcaption figure footer form frame frameset h1 h2 h3 h4 h5 h6 head header
-  hr html iframe legend li link main menu menuitem nav noframes ol optgroup option p param pre
-  search section summary table tbody td tfoot th thead title tr track ul
-  """
-
-const tag_name = ascii_set_where(c => c.is_letter() or c.is_digit() or c == '-')
-
-fn begins_html_block(content: Str) -> Bool {
-  tag = content.strip_prefix("</") else content.strip_prefix("<") else return false
-  name = tag[..tag.skip(0, tag_name)].lower_ascii()
-  block_tags.words().any(word => word == name)
+  if reader.is_indented() { return lines.size }
+  fail Unreadable { flaw: :open_comment, line_number: opened_at + 1 }
 }
 
 // A list's bullet or number is only on its first line. A tab after it takes up its room too.

@@ -2,32 +2,55 @@
 //
 // It keeps to CommonMark, except that a fence counts however far it's indented, as it does for
 // publishers that indent their tips and tabs. So indented code is a container too.
+import ./raw_html
 
 type Container = quote | item(width: Int) | indent
 
-pub type Reader { containers: List<Container>, is_in_paragraph: Bool }
+// The block that the next line may go on with.
+type Open = nothing | paragraph | html
+
+pub type Reader { containers: List<Container>, open: Open }
 
 pub data Fence { bar: Text, info: Text }
 
-pub fn Reader.new() -> Reader { Reader { containers: [], is_in_paragraph: false } }
+pub type LineKind = fence(Fence) | html | other
 
-// Takes the next line that's outside any code block or comment, and returns it without its margin.
-pub fn Reader.read(edit self, written: Str) -> Text {
+pub fn Reader.new() -> Reader { Reader { containers: [], open: :nothing } }
+
+// Takes the next line that's outside any code block or comment.
+pub fn Reader.read(edit self, written: Str) -> LineKind {
   line = with_spaces(written)
   (kept, start) = continued(@containers, line)
   (opened, content) = open_containers(line[start..])
+  fence = opening_fence(content)
+
+  // Many publishers show a code block that follows a tag with no blank line between them.
+  is_in_html = @open is :html and kept == @containers.size and start < line.size
+  if is_in_html and fence is none { return :html }
+
+  follows_text = @open is :paragraph and opened.all(container => container is :indent)
+  begins_html = raw_html.begins_block(content, follows_text)
+  begins_comment = content.starts_with("<!--")
+  is_text = is_plain_text(content) and not begins_html and not begins_comment
 
   // A paragraph's later lines needn't have its margin.
-  is_text = is_plain_text(content)
-  if is_text and @is_in_paragraph and opened.all(container => container is :indent) {
-    return content
-  }
+  if is_text and follows_text { return :other }
 
   @containers.truncate(kept)
   @containers.append(opened)
-  @is_in_paragraph = is_text and not @containers.has(:indent)
-  content
+  @open = if begins_html or is_in_html {
+    :html
+  } else if is_text and not @is_indented() {
+    :paragraph
+  } else {
+    :nothing
+  }
+
+  if fence is some(found) { return :fence(found) }
+  if begins_html or begins_comment { :html } else { :other }
 }
+
+pub fn Reader.is_indented(self) -> Bool { @containers.has(:indent) }
 
 pub fn Reader.is_nested(self) -> Bool { not @containers.is_empty() }
 
