@@ -123,3 +123,12 @@ test "a block of HTML ends with its list item" {
 test "any tag on a line of its own begins a block of HTML" {
   expect outline("<img src=\"a.png\">\n<br><!-- old\n```diff\n+a\n```\n-->") == ""
 }
+
+test "a line of code in a <pre> isn't a heading" {
+  text = "# One\n```diff\n+a\n```\n<pre>\n# says hello\nhi()\n</pre>\n\n```diff\n+b\n```"
+  expect outline(text) == "One: +a | +b"
+}
+
+test "a snippet in a script isn't shown to the pupil" {
+  expect outline("<script type=\"text/template\">\n\n```diff\n+a\n```\n</script>") == ""
+}
