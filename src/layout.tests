@@ -41,6 +41,17 @@ table Aside       | text: Str {
   comment         | "<!-- old\nDECOY\n-->"
   comment_in_html | "<details>\n    <!-- old\nDECOY\n--></details>"
   comment_at_tag  | "<img src=a.png>\n<br><!--\nDECOY\n-->"
+  pre             | "<pre>\nDECOY\n\nDECOY\n</pre>"
+  pre_in_html     | "<details><PRE class=out>\nDECOY\n</PRE></details>"
+  script          | "<script>\nDECOY\n</script>"
+  style           | "<style\nmedia=print>\nDECOY\n</style>"
+  textarea        | "<textarea>\nDECOY\n</textarea>"
+  comment_in_pre  | "<pre>\n<!-- x -->\nDECOY\n</pre> <!--\nDECOY\n-->"
+  pre_in_comment  | "<!-- <pre> -->"
+  closed_script   | "<script src=a.js></script>\nType `<!--`."
+  longer_tag      | "<preview>"
+  pre_in_text     | "Type `<pre>`."
+  indented_pre    | "    <pre>"
   indented_decoy  | "    <!--\n    ```diff\n    +decoy\n    ```\n    -->"
   indented_start  | "    <!--"
   indented_html   | "    <div>\n    <!--"
