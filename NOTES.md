@@ -12,9 +12,10 @@
   function as easily as the end of the program.
 - **What do lessons look like?** The spec gives no format. They're taken to be Markdown, with
   snippets in `diff` code blocks, and a step under each heading.
-- **What is hidden from the pupil?** That depends on how the lesson is published. Only HTML comments
-  are taken to hide a snippet, and not `<div hidden>` or a style sheet. As in CommonMark, a `<!--`
-  in a sentence hides no code block, so a lesson about HTML can mention it.
+- **What is hidden from the pupil?** That depends on how the lesson is published. HTML comments and
+  elements such as `<script>` are taken to hide a snippet, but not `<div hidden>` or a style sheet.
+  As in CommonMark, a `<!--` in a sentence hides no code block, so a lesson about HTML can mention
+  it.
 - **Can a program have several files?** The spec speaks of one starter file, so a lesson builds one.
 - **Are checkpoint files saved?** The spec says that the command prints them, so it writes no files.
 
@@ -45,9 +46,11 @@
 - Each line of a quoted snippet needs the margin of its opening fence, with any space after `>`.
 - Snippets and headings in an HTML comment are skipped, since the pupil never sees them. The comment
   has to begin a line, be on the line where another ends, or be in a block of HTML such as
-  `<details>` or a tag on a line of its own.
-- A lesson is refused with exit code 2, and isn't printed, if it has no snippets, a code block or a
-  comment that never ends, or a snippet's line that's outside its block's indentation.
+  `<details>` or a tag on a line of its own. The same goes for `<pre>`, `<script>`, `<style>` and
+  `<textarea>`.
+- A lesson is refused with exit code 2, and isn't printed, if it has no snippets, a code block, a
+  comment or one of those elements that never ends, or a snippet's line that's outside its block's
+  indentation.
 - A hint's line numbers are those that the pupil sees after making the changes above it.
 - `--checkpoint N` succeeds if that step is verified, even if a later one has a mismatch. If it
   isn't, no program is printed, and the exit code is 1.

@@ -1,6 +1,6 @@
 // Finds the steps and the snippets in a lesson's Markdown.
 import ./markdown { Fence, Reader, heading_title, opening_fence }
-import ./raw_html
+import ./raw_html { OpenSpan }
 import ./snippets { Line }
 
 // `start` and `end` are the range of the lesson's lines that hold it, with both fences. The margin
@@ -16,6 +16,7 @@ pub data Lesson { lines: List<Text>, steps: List<Step> }
 pub table Flaw   | message: Str {
   open_block     | "this code block is never closed"
   open_comment   | "this comment is never closed"
+  open_element   | "this HTML element is never closed"
   outside_margin | "this line isn't indented like the start of its code block"
 }
 
@@ -67,9 +68,9 @@ pub fn parse(text: Str) -> Lesson {
       }
 
       at = end
-    } else if kind is :html and raw_html.leaves_comment_open(lines[at], false) {
-      // The pupil never sees a comment, so a snippet inside one doesn't count.
-      at = end_of_comments(lines, at, reader)
+    } else if kind is :html and raw_html.open_after(lines[at], at + 1, none) is some(open) {
+      // The pupil sees no snippet or heading in a comment, a <pre> or the like.
+      at = end_of_spans(lines, at + 1, open, reader)
     } else {
       if heading_title(lines[at]) is some(title) {
         steps.push(Step { ..step, end: at })
@@ -85,18 +86,18 @@ pub fn parse(text: Str) -> Lesson {
   Lesson { lines, steps }
 }
 
-// Returns the index after the first line that leaves no comment open, given that `start` leaves
-// one. In indented code it's only the text of a comment, so it ends with that code at the latest.
-fn end_of_comments(lines: [Text], start: Int, reader: Reader) -> Int {
-  var opened_at = start
-  for at in start + 1..lines.size {
+// Returns the index after the first line, from `start` on, that leaves no span open. In indented
+// code a span is only text, so it ends with that code at the latest.
+fn end_of_spans(lines: [Text], start: Int, first: OpenSpan, reader: Reader) -> Int {
+  var open = first
+  for at in start..lines.size {
     if reader.is_indented() and reader.inside(lines[at]) is none { return at }
-    if not raw_html.leaves_comment_open(lines[at], true) { return at + 1 }
-    if lines[at].contains("-->") { opened_at = at }
+    open = raw_html.open_after(lines[at], at + 1, open) else return at + 1
   }
 
   if reader.is_indented() { return lines.size }
-  fail Unreadable { flaw: :open_comment, line_number: opened_at + 1 }
+  flaw: Flaw = if open.span is :comment { :open_comment } else { :open_element }
+  fail Unreadable { flaw, line_number: open.line_number }
 }
 
 // A list's bullet or number is only on its first line. A tab after it takes up its room too.

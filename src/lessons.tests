@@ -87,6 +87,7 @@ test "Markdown that could hide a snippet is refused" {
   }
 
   expect parse("<!--\n```diff\n+a\n```") fails Unreadable { flaw: :open_comment, line_number: 1 }
+  expect parse("<pre>\n```diff\n+a\n```") fails Unreadable { flaw: :open_element, line_number: 1 }
   expect parse("  ```diff\n+a\n  ```") fails Unreadable { flaw: :outside_margin, line_number: 2 }
 }
 

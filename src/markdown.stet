@@ -17,7 +17,7 @@ pub type LineKind = fence(Fence) | html | other
 
 pub fn Reader.new() -> Reader { Reader { containers: [], open: :nothing } }
 
-// Takes the next line that's outside any code block or comment.
+// Takes the next line that's outside any code block, comment or other span of HTML.
 pub fn Reader.read(edit self, written: Str) -> LineKind {
   line = with_spaces(written)
   (kept, start) = continued(@containers, line)
@@ -30,8 +30,8 @@ pub fn Reader.read(edit self, written: Str) -> LineKind {
 
   follows_text = @open is :paragraph and opened.all(container => container is :indent)
   begins_html = raw_html.begins_block(content, follows_text)
-  begins_comment = content.starts_with("<!--")
-  is_text = is_plain_text(content) and not begins_html and not begins_comment
+  begins_span = raw_html.begins_span(content)
+  is_text = is_plain_text(content) and not begins_html and not begins_span
 
   // A paragraph's later lines needn't have its margin.
   if is_text and follows_text { return :other }
@@ -47,7 +47,7 @@ pub fn Reader.read(edit self, written: Str) -> LineKind {
   }
 
   if fence is some(found) { return :fence(found) }
-  if begins_html or begins_comment { :html } else { :other }
+  if begins_html or begins_span { :html } else { :other }
 }
 
 pub fn Reader.is_indented(self) -> Bool { @containers.has(:indent) }
