@@ -101,6 +101,15 @@ test "a mismatch is marked, and so is each step after it" with scenarios {
   })
 }
 
+test "a step under an underlined heading is marked as unverified" with scenarios {
+  with_files("One\n===\n```diff\n z\n```\n\nStep\ntwo\n---\n```diff\n a\n```\n", "a", () => {
+    outcome = run_command("lesson.md -s start.py")
+    expect outcome.stdout.contains("\n\nStep\ntwo\n---\n\n> **Unverified:**")
+    expect outcome.stderr.starts_with("addup: lesson.md:3: mismatch in \"One\"\n")
+    expect outcome.stderr.ends_with("1 later step is unverified.\n")
+  })
+}
+
 test "one checkpoint can be printed by itself, if it's verified" with scenarios {
   with_files(two_steps + "# Three\n```diff\n-z\n```\n# Four\n```diff\n b\n```", "a", () => {
     expect run_command("lesson.md -s start.py --checkpoint 1") == CommandResult { stdout: "a\nb\n" }
