@@ -30,6 +30,12 @@ table Aside       | text: Str {
   sentence        | "Run it."
   rule            | "* * *"
   lazy_line       | "- A long\nline"
+  rule_below_gap  | "Run it.\n\n---"
+  rule_below_list | "-   A long\nline\n---"
+  rule_below_code | "```\n```\n---"
+  rule_in_html    | "<div>\nRun it.\n---"
+  spaced_rule     | "Run it.\n- - -"
+  table_row       | "a | b\n--- | ---"
   backticks       | "```\nout\n```"
   tildes          | "~~~text\nout\n\n~~~"
   fence_in_code   | "```\n    ```\n> ```\n```"
@@ -65,7 +71,19 @@ table Aside       | text: Str {
 
 const decoy = "# Decoy\n```diff\n+decoy\n```"
 
-type Block = heading | snippet(Layout) | aside(Aside, Layout)
+// Ways to write a heading whose title is "Step N".
+table Heading  | text: Str {
+  hashes       | "## Step N"
+  indented     | "***\n   # Step N"
+  equals       | "Step N\n======"
+  dashes       | "Step N\n--"
+  two_lines    | "Step\n      N\n ---  "
+  below_rule   | "Text\n***\nStep N\n---"
+  below_code   | "```\n```\nStep N\n---"
+  below_indent | "***\n    out\nStep N\n==="
+}
+
+type Block = heading(Heading) | snippet(Layout) | aside(Aside, Layout)
 
 // The last line is spelled by itself, since it's often a closing fence.
 data Layout { nests: List<Nest>, spelling: Spelling, last_spelling: Spelling }
@@ -88,9 +106,9 @@ fn check_found(blocks: [Block]) {
   var text = "", title = "none", expected = List<Text>()
   for index, block in blocks {
     match block {
-      :heading => {
+      :heading(heading) => {
         title = "Step {index}"
-        text.add("## {title}\n")
+        text.add("{heading.text.replace("N", "{index}")}\n")
       }
       :snippet(layout) => {
         text.add(layout.wrap("```diff\n+{index}\n```"))
@@ -127,7 +145,7 @@ test "no two asides hide the snippet between them, however they're laid out" {
           for second in Aside.all {
             check_found([
               :aside(first, layout),
-              :heading,
+              :heading(:dashes),
               :snippet(layout),
               :snippet(plain),
               :aside(second, layout),
