@@ -31,8 +31,8 @@
 ## Other rules
 
 - Checkpoints are numbered from 1, counting only the sections that have snippets, whatever numbers
-  their headings have. Snippets before the first heading make a step too. An underlined heading
-  doesn't begin a step.
+  their headings have. Snippets before the first heading make a step too. A heading after a
+  bullet or a `>` doesn't begin a step, and nor does an underlined one inside a list.
 - A step with a mismatch has no checkpoint. Its snippets before the mismatch keep their hints, and
   those after it aren't tried.
 - A snippet's line that has no mark is a mismatch.

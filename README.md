@@ -24,8 +24,8 @@ if its output couldn't be written.
 
 ## Writing a lesson
 
-A snippet is a `diff` code block. A step runs from one `#` heading, of any level, to the next, and
-has one or more snippets. Write `diff python` to give the checkpoints a language.
+A snippet is a `diff` code block. A step runs from one heading, of any level, to the next, and has
+one or more snippets. Write `diff python` to give the checkpoints a language.
 
 ```diff python
  size = 80

@@ -1,5 +1,5 @@
 // Finds the steps and the snippets in a lesson's Markdown.
-import ./markdown { Fence, Reader, heading_title, opening_fence }
+import ./markdown { Fence, Reader, opening_fence }
 import ./raw_html { OpenSpan }
 import ./snippets { Line }
 
@@ -8,7 +8,8 @@ import ./snippets { Line }
 pub data Snippet { lines: List<Line>, language: Text, margin: Text, start: Int, end: Int }
 
 // The lines from a heading up to the next. Only those before the first heading have no title.
-pub data Step { title: Text?, snippets: List<Snippet> = [], start: Int, end: Int }
+// `body` is the first line below the heading.
+pub data Step { title: Text?, snippets: List<Snippet> = [], start: Int, body: Int, end: Int }
 
 // Every step has a snippet. The sections that have none are only in `lines`.
 pub data Lesson { lines: List<Text>, steps: List<Step> }
@@ -52,13 +53,13 @@ pub fn parse(text: Str) -> Lesson {
   }
 
   lines: List<Text> = text.lines().map(line => copy line)
-  var steps = List<Step>(), step = Step { title: none, start: 0, end: lines.size }, at = 0
+  var steps = List<Step>(), step = Step { title: none, start: 0, body: 0, end: lines.size }, at = 0
   var reader = Reader.new()
   while at < lines.size {
     invariant at >= 0 and are_written_in(lines, step.snippets)
     invariant every found in steps { are_written_in(lines, found.snippets) }
 
-    kind = reader.read(lines[at])
+    kind = reader.read(lines[at], at + 1)
     if kind is :fence(fence) {
       end = end_of_block(lines, at, fence, reader)
       if snippet_language(fence.info) is some(language) {
@@ -68,16 +69,15 @@ pub fn parse(text: Str) -> Lesson {
       }
 
       at = end
-    } else if kind is :html and raw_html.open_after(lines[at], at + 1, none) is some(open) {
+    } else if kind is :span(open) {
       // The pupil sees no snippet or heading in a comment, a <pre> or the like.
       at = end_of_spans(lines, at + 1, open, reader)
     } else {
-      if heading_title(lines[at]) is some(title) {
-        steps.push(Step { ..step, end: at })
-        step = Step { title, start: at, end: lines.size }
-      }
-
       at += 1
+      if kind is :heading(title, size) {
+        steps.push(Step { ..step, end: at - size })
+        step = Step { title, start: at - size, body: at, end: lines.size }
+      }
     }
   }
 

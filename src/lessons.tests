@@ -133,3 +133,8 @@ test "a line of code in a <pre> isn't a heading" {
 test "a snippet in a script isn't shown to the pupil" {
   expect outline("<script type=\"text/template\">\n\n```diff\n+a\n```\n</script>") == ""
 }
+
+test "a heading right below a tag begins a step, unless it opens a comment" {
+  expect outline("</details>\n# Two\n```diff\n+a\n```") == "Two: +a"
+  expect outline("</details>\n# Old <!--\n```diff\n+a\n```\n-->") == ""
+}

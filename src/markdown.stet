@@ -2,52 +2,72 @@
 //
 // It keeps to CommonMark, except that a fence counts however far it's indented, as it does for
 // publishers that indent their tips and tabs. So indented code is a container too.
-import ./raw_html
+import ./raw_html { OpenSpan }
 
 type Container = quote | item(width: Int) | indent
 
 // The block that the next line may go on with.
-type Open = nothing | paragraph | html
+type Open = nothing | paragraph(lines: List<Text>) | html
 
 pub type Reader { containers: List<Container>, open: Open }
 
 pub data Fence { bar: Text, info: Text }
 
-pub type LineKind = fence(Fence) | html | other
+// `size` counts a heading's lines, of which the one just read is the last.
+pub type LineKind = heading(title: Text, size: Int) | fence(Fence) | span(OpenSpan) | other
 
 pub fn Reader.new() -> Reader { Reader { containers: [], open: :nothing } }
 
 // Takes the next line that's outside any code block, comment or other span of HTML.
-pub fn Reader.read(edit self, written: Str) -> LineKind {
+pub fn Reader.read(edit self, written: Str, line_number: Int) -> LineKind {
   line = with_spaces(written)
   (kept, start) = continued(@containers, line)
   (opened, content) = open_containers(line[start..])
   fence = opening_fence(content)
+  is_inside = kept == @containers.size
 
-  // Many publishers show a code block that follows a tag with no blank line between them.
-  is_in_html = @open is :html and kept == @containers.size and start < line.size
-  if is_in_html and fence is none { return :html }
+  // Many publishers show a code block or a heading that's right below a tag.
+  is_in_html = @open is :html and is_inside and start < line.size
+  if is_in_html and fence is none { return html_kind(written, line_number) }
 
-  follows_text = @open is :paragraph and opened.all(container => container is :indent)
+  if is_inside and is_underline(line[start..]) and @open is :paragraph(lines) {
+    heading = LineKind.heading(lines.join(" "), lines.size + 1)
+    @open = :nothing
+    return if @is_nested() { :other } else { heading }
+  }
+
+  follows_text = @open is :paragraph(_) and opened.all(container => container is :indent)
   begins_html = raw_html.begins_block(content, follows_text)
   begins_span = raw_html.begins_span(content)
   is_text = is_plain_text(content) and not begins_html and not begins_span
 
   // A paragraph's later lines needn't have its margin.
-  if is_text and follows_text { return :other }
+  if is_text and follows_text and edit @open is :paragraph(lines) {
+    lines.push(content)
+    return :other
+  }
 
   @containers.truncate(kept)
   @containers.append(opened)
   @open = if begins_html or is_in_html {
     :html
   } else if is_text and not @is_indented() {
-    :paragraph
+    :paragraph([content])
   } else {
     :nothing
   }
 
   if fence is some(found) { return :fence(found) }
-  if begins_html or begins_span { :html } else { :other }
+  if begins_html or begins_span { html_kind(written, line_number) } else { plain_kind(written) }
+}
+
+fn html_kind(written: Str, line_number: Int) -> LineKind {
+  open = raw_html.open_after(written, line_number, none) else return plain_kind(written)
+  :span(open)
+}
+
+fn plain_kind(written: Str) -> LineKind {
+  if heading_title(written) is some(title) { :heading(title, 1) } else { :other }
 }
 
 pub fn Reader.is_indented(self) -> Bool { @containers.has(:indent) }
@@ -156,7 +176,14 @@ fn is_rule(line: Str) -> Bool {
     and line.bytes.count(c => c == mark) >= 3
 }
 
-pub fn heading_title(line: Str) -> Text? {
+fn is_underline(line: Str) -> Bool {
+  start = line.skip(0, " ")
+  start <= 3
+    and start < line.size
+    and max(line.skip(start, "="), line.skip(start, "-")) == line.size
+}
+
+fn heading_title(line: Str) -> Text? {
   indent = line.skip(0, " ")
   end = line.skip(indent, "#")
   if indent > 3 or end - indent is not 1..=6 { return none }

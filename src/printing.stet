@@ -44,8 +44,7 @@ fn notes_for(step: Step, number: Int, outcome: Outcome, language: Str) -> List<N
       text = "> **Mismatch:** {explaining.explain(stop)}"
       hint_notes(step, stop.hints) + [below(step.snippets[stop.snippet], text)]
     }
-    // Only the first step can lack a heading, and it's never unverified.
-    :unverified => [Note { at: step.start + 1, text: unverified_mark }]
+    :unverified => [Note { at: step.body, text: unverified_mark }]
   }
 }
 
