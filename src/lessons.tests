@@ -138,3 +138,8 @@ test "a heading right below a tag begins a step, unless it opens a comment" {
   expect outline("</details>\n# Two\n```diff\n+a\n```") == "Two: +a"
   expect outline("</details>\n# Old <!--\n```diff\n+a\n```\n-->") == ""
 }
+
+test "a snippet counts in an indented tip, or right below a tag" {
+  expect outline("!!! tip\n    Add:\n    ```diff\n    +a\n    ```") == "untitled: +a"
+  expect outline("<details>\n1. Add:\n    ```diff\n    +a\n    ```\n</details>") == "untitled: +a"
+}
