@@ -16,6 +16,15 @@
   elements such as `<script>` are taken to hide a snippet, but not `<div hidden>` or a style sheet.
   As in CommonMark, a `<!--` in a sentence hides no code block, so a lesson about HTML can mention
   it.
+- **Which Markdown does the publisher use?** It's taken to be CommonMark, except that a snippet
+  counts however far it's indented, and a snippet or a `#` heading counts right below an HTML tag.
+  Other publishers show those, but CommonMark shows them as plain text. So an indented example of
+  how to write a snippet is applied.
+- **Should `patch` or `diff:main.py` begin a snippet?** Only `diff`, `diff python` and `diff-python`
+  do. Any other block is an illustration, and is skipped without a warning, even if it has marks.
+- **Can a step be a list's item or a quote?** A heading after a bullet or a `>` doesn't begin one,
+  and nor does an underlined heading in a list. So such steps get one checkpoint between them, and
+  after a mismatch, the rest of them aren't marked as unverified.
 - **Can a program have several files?** The spec speaks of one starter file, so a lesson builds one.
 - **Are checkpoint files saved?** The spec says that the command prints them, so it writes no files.
 
@@ -31,23 +40,20 @@
 ## Other rules
 
 - Checkpoints are numbered from 1, counting only the sections that have snippets, whatever numbers
-  their headings have. Snippets before the first heading make a step too. A heading after a
-  bullet or a `>` doesn't begin a step, and nor does an underlined one inside a list.
+  their headings have. Snippets before the first heading make a step too.
 - A step with a mismatch has no checkpoint. Its snippets before the mismatch keep their hints, and
   those after it aren't tried.
 - A snippet's line that has no mark is a mismatch.
 - `…` leaves code out as `...` does. After a mark, either one is ordinary code.
 - White space at the end of a line has to match too, and a tab never matches spaces.
 - Code blocks other than `diff` are only illustrations. Snippets in lists and quotes count.
-- An indented fence counts, even where CommonMark would show it as indented code. A comment that
-  begins in indented code hides nothing below that code.
 - A code block's closing fence has to be in the same list item or quote. An illustration that has
   none ends with its item, its quote or its indented code.
 - Each line of a quoted snippet needs the margin of its opening fence, with any space after `>`.
 - Snippets and headings in an HTML comment are skipped, since the pupil never sees them. The comment
   has to begin a line, be on the line where another ends, or be in a block of HTML such as
   `<details>` or a tag on a line of its own. The same goes for `<pre>`, `<script>`, `<style>` and
-  `<textarea>`.
+  `<textarea>`. Any of these that begins in indented code hides nothing below that code.
 - A lesson is refused with exit code 2, and isn't printed, if it has no snippets, a code block, a
   comment or one of those elements that never ends, or a snippet's line that's outside its block's
   indentation.
@@ -55,4 +61,5 @@
 - `--checkpoint N` succeeds if that step is verified, even if a later one has a mismatch. If it
   isn't, no program is printed, and the exit code is 1.
 - A mismatch is also reported on standard error, with the line where its snippet begins.
+- Hints and checkpoints that are already in a lesson are kept as its text, and aren't checked.
 - Files are UTF-8. A byte-order mark is dropped, and every line is printed with a plain line feed.

@@ -69,10 +69,11 @@ Proved, for every program and lesson, of each call that returns:
 The proofs stop short of the text that's read and printed. These are only tested:
 
 - **Finding the steps and snippets in the Markdown,** with their fences and margins, and so whether
-  the pupil sees a snippet. Generated lessons, with comments, lists, quotes and illustrations, are
-  compared with a slow model that tries every place. They aren't compared with a Markdown renderer.
-- **The words of a hint.** A simulated pupil follows them on those lessons, and checks each number,
-  quoted line, indentation and "at the very end".
+  the pupil sees a snippet. Lessons are generated from known headings, snippets, illustrations and
+  HTML, in nested lists and quotes. Some are compared with a slow model that tries every place. No
+  test compares them with a Markdown renderer.
+- **The words of a hint.** A simulated pupil follows them on the model's lessons, and checks each
+  number, quoted line, indentation and "at the very end".
 - **Printing** the whole lesson, with its checkpoints and its marks, which the same model checks.
 - **Explanations of a mismatch,** reading the files, `--checkpoint` and exit codes, by examples.
 
