@@ -146,6 +146,67 @@ test "input that can't be used prints no lesson" with scenarios {
   })
 }
 
+fn expect_refused(lesson: Str, line_number: Int, message: Str) {
+  with_files(lesson, "", () => {
+    for command in ["lesson.md", "lesson.md --checkpoint 1"] {
+      expect run_command(command) == refusal("lesson.md:{line_number}: {message}")
+    }
+  })
+}
+
+const adds_a = "# One\n\n```diff\n+a\n```\n\n"
+
+// Expects that Markdown below a snippet is printed, and has no other effect.
+fn expect_ordinary(text: Str) {
+  hint = "> **Where:** Add 1 new line to your empty file."
+  checkpoint = "**Checkpoint 1.** Your whole program should now look like this:\n\n```\na\n```"
+  with_files("{adds_a}{text}\n", "", () => {
+    expect run_command("lesson.md")
+      == CommandResult { stdout: "{adds_a}{hint}\n\n{text}\n\n{checkpoint}\n" }
+  })
+}
+
+const unclear_label =
+  "this block's label is unclear: open a snippet with `diff`, or an illustration with `text`"
+
+test "a block that's labelled as a change, but isn't a snippet, is refused" with scenarios {
+  label = each("patch", "diff:main.py", "python diff", "\{.diff}")
+  expect_refused("{adds_a}```{label}\n a\n+b\n```\n", 7, unclear_label)
+}
+
+test "the first unclear label is reported, even if it's after the checkpoint" with scenarios {
+  item = "- Add b:\n\n  ```python DIFF\n   a\n  +b\n  ```"
+  expect_refused("{adds_a}# Two\n\n{item}\n\n```diff:main.py\n b\n+c\n```\n", 11, unclear_label)
+}
+
+test "an unclear label is reported in a lesson that has no snippets" with scenarios {
+  expect_refused("~~~patch\n+a\n~~~\n", 1, unclear_label)
+}
+
+test "a title, a longer word or a label that isn't shown as one is ordinary" with scenarios {
+  expect_ordinary("""
+    ```python title="pumpkin patch"
+    +x
+    ```
+
+    ```dispatch
+    +y
+    ```
+
+    ````markdown
+    ```patch
+    +z
+    ```
+    ````
+
+    <!--
+    ```diff:main.py
+    +w
+    ```
+    -->
+    """)
+}
+
 test "a reader that goes away ends the tool with 141" with scenarios {
   with_files(two_steps, "a", () => {
     process = start_command("lesson.md -s start.py")
