@@ -1,5 +1,5 @@
 // Builds lessons from blocks in nested lists and quotes, so it's known which steps and snippets the
-// pupil sees, and checks that just those are found.
+// pupil sees, and checks that just those are found, or else that the right line is refused.
 import ./lessons
 
 // What a list or a quote puts in front of its first line, and in front of its others.
@@ -24,8 +24,8 @@ fn Spelling.write(self, margin: Str, line: Str) -> Text {
   }
 }
 
-// Markdown that has no effect on the program. Where it has DECOY, there's a heading and a snippet
-// that the pupil doesn't see, or isn't meant to follow.
+// Markdown that has no effect on the program. Where it has DECOY, there's Markdown that would have
+// one, but that the pupil doesn't see, or isn't meant to follow.
 table Aside       | text: Str {
   sentence        | "Run it."
   rule            | "* * *"
@@ -69,7 +69,7 @@ table Aside       | text: Str {
   start_past_html | "> <div>\nType `<!--`."
 }
 
-const decoy = "# Decoy\n```diff\n+decoy\n```"
+const decoy = "# Decoy\n```diff\n+decoy\n```\n```patch\n+decoy\n```"
 
 // Ways to write a heading whose title is "Step N".
 table Heading  | text: Str {
@@ -83,7 +83,72 @@ table Heading  | text: Str {
   below_indent | "***\n    out\nStep N\n==="
 }
 
-type Block = heading(Heading) | snippet(Layout) | aside(Aside, Layout)
+table Word      | text: Str    | names_change: Bool {
+  diff          | "diff"       | true
+  mixed_diff    | "DiFF"       | true
+  patch         | "patch"      | true
+  upper_patch   | "PATCH"      | true
+  python        | "python"     | false
+  plain         | "text"       | false
+  different     | "different"  | false
+  dispatch      | "dispatch"   | false
+  joined        | "diffPatch"  | false
+  accent_after  | "différence" | false
+  accent_before | "dépatch"    | false
+}
+
+// What's around the words after a fence.
+table Gap    | text: Str | ends_label: Bool {
+  space      | " "       | false
+  tab        | "\t"      | false
+  dash       | "-"       | false
+  colon      | ":"       | false
+  brace      | "\{."     | false
+  underscore | "_"       | false
+  digit      | "2"       | false
+  apostrophe | "'"       | false
+  long_dash  | "—"       | false
+  equals     | "="       | true
+  quote      | "\""      | true
+}
+
+// The text after an opening fence.
+data Info { start: Gap?, first: Word, rest: List<(Gap, Word)>, end: Gap? }
+
+fn Info.text(self) -> Text {
+  rest = @rest.map(((gap, word)) => "{gap.text}{word.text}").join("")
+  "{@start?.text else ""}{@first.text}{rest}{@end?.text else ""}"
+}
+
+type Effect = applied | refused | ignored
+
+fn Info.effect(self) -> Effect {
+  after_first: Gap? = if @rest.first() is some((gap, _)) { gap } else { @end }
+  if @start is none | some(:space | :tab)
+      and @first is :diff | :mixed_diff
+      and after_first is none | some(:space | :tab | :dash) {
+    return :applied
+  }
+
+  if @start?.ends_label == true { return :ignored }
+  if @first.names_change { return :refused }
+  for (gap, word) in @rest {
+    if gap.ends_label { break }
+    if word.names_change { return :refused }
+  }
+
+  :ignored
+}
+
+type Block = heading(Heading) | snippet(Layout) | labelled(Info, Layout) | aside(Aside, Layout)
+
+fn Block.effect(self) -> Effect {
+  match self {
+    :snippet(_) => :applied
+    :labelled(info, _) => info.effect()
+    :heading(_) | :aside(_, _) => :ignored
+  }
+}
 
 // The last line is spelled by itself, since it's often a closing fence.
 data Layout { nests: List<Nest>, spelling: Spelling, last_spelling: Spelling }
@@ -101,23 +166,34 @@ fn Layout.wrap(self, block: Str) -> Text {
   text
 }
 
-// Each heading and snippet is named by its index, and each snippet is listed with its heading.
+// Each heading and snippet is named by its index.
+fn Block.text(self, index: Int) -> Text {
+  match self {
+    :heading(heading) => "{heading.text.replace("N", "{index}")}\n"
+    :snippet(layout) => layout.wrap("```diff\n+{index}\n```")
+    :labelled(info, layout) => layout.wrap("```{info.text()}\n+{index}\n```")
+    :aside(aside, layout) => layout.wrap(aside.text.replace("DECOY", decoy))
+  }
+}
+
+// Each snippet is listed with its heading.
 fn check_found(blocks: [Block]) {
-  var text = "", title = "none", expected = List<Text>()
+  var text = "", title = "none", expected = List<Text>(), refused_lines = List<Int>()
   for index, block in blocks {
-    match block {
-      :heading(heading) => {
-        title = "Step {index}"
-        text.add("{heading.text.replace("N", "{index}")}\n")
-      }
-      :snippet(layout) => {
-        text.add(layout.wrap("```diff\n+{index}\n```"))
-        expected.push("{title}: +{index}")
-      }
-      :aside(aside, layout) => text.add(layout.wrap(aside.text.replace("DECOY", decoy)))
+    if block is :heading(_) { title = "Step {index}" }
+    match block.effect() {
+      :applied => expected.push("{title}: +{index}")
+      // A layout puts two lines above its block.
+      :refused => refused_lines.push(text.count("\n") + 3)
+      :ignored => {}
     }
 
-    text.add("\n")
+    text.add("{block.text(index)}\n")
+  }
+
+  if refused_lines.first() is some(first) {
+    expect refused_line(text) == first
+    return
   }
 
   var found = List<Text>()
@@ -130,12 +206,40 @@ fn check_found(blocks: [Block]) {
   expect found == expected
 }
 
+fn refused_line(text: Str) -> Int? {
+  _ = lessons.parse(text) catch e { return e.line_number }
+  none
+}
+
 test "just the steps and snippets that the pupil sees are found" (blocks: List<Block>) {
+  check_found(blocks.filter(block => block.effect() != :refused))
+}
+
+test "the first block that would look checked, and isn't, is refused" (blocks: List<Block>) {
   check_found(blocks)
 }
 
+const plain = Layout { nests: [], spelling: :plain, last_spelling: :plain }
+
+test "every short label that names a change is applied or refused, and no other is" {
+  var edges: List<Gap?> = [none], rests: List<List<(Gap, Word)>> = [[]]
+  for gap in Gap.all {
+    edges.push(gap)
+    for word in Word.all { rests.push([(gap, word)]) }
+  }
+
+  for start in edges {
+    for first in Word.all {
+      for rest in rests {
+        for end in edges {
+          check_found([:labelled(Info { start, first, rest, end }, plain)])
+        }
+      }
+    }
+  }
+}
+
 test "no two asides hide the snippet between them, however they're laid out" {
-  plain = Layout { nests: [], spelling: :plain, last_spelling: :plain }
   nestings: List<List<Nest>> = [[], [:quote], [:dash], [:wide], [:number, :quote], [:quote, :wide]]
   for nests in nestings {
     for spelling in Spelling.all {
