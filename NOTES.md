@@ -20,8 +20,9 @@
   counts however far it's indented, and a snippet or a `#` heading counts right below an HTML tag.
   Other publishers show those, but CommonMark shows them as plain text. So an indented example of
   how to write a snippet is applied.
-- **Should `patch` or `diff:main.py` begin a snippet?** Only `diff`, `diff python` and `diff-python`
-  do. Any other block is an illustration, and is skipped without a warning, even if it has marks.
+- **Should a `patch` fence inside an illustration be refused?** If an author forgets to close an
+  illustration, it runs on to the end of the next block. That's refused if the next is a snippet. If
+  it's labelled `patch` or the like, the lesson passes, since text inside a code block doesn't count.
 - **Can a step be a list's item or a quote?** A heading after a bullet or a `>` doesn't begin one,
   and nor does an underlined heading in a list. So such steps get one checkpoint between them, and
   after a mismatch, the rest of them aren't marked as unverified.
@@ -36,6 +37,7 @@
 4. Every step after a mismatch is marked as unverified, and has no checkpoint.
 5. A pupil who follows the hints ends up with the checkpoint.
 6. All of my lesson is printed, in order and as I wrote it.
+7. A block that the pupil sees, labelled `diff` or `patch`, is never skipped in silence.
 
 ## Other rules
 
@@ -46,7 +48,11 @@
 - A snippet's line that has no mark is a mismatch.
 - `…` leaves code out as `...` does. After a mark, either one is ordinary code.
 - White space at the end of a line has to match too, and a tab never matches spaces.
-- Code blocks other than `diff` are only illustrations. Snippets in lists and quotes count.
+- A snippet opens with `diff`, in any case, alone or before white space or a `-`. Snippets in lists
+  and quotes count.
+- A word in a label is a whole run of letters, of any alphabet and in any case. So `PATCH2` is
+  refused, and `dispatch` and `différence` are illustrations. A label is refused wherever a snippet
+  would count, even if its block is indented.
 - A code block's closing fence has to be in the same list item or quote. An illustration that has
   none ends with its item, its quote or its indented code.
 - Each line of a quoted snippet needs the margin of its opening fence, with any space after `>`.

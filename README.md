@@ -46,6 +46,10 @@ The unchanged lines have to match exactly one place, including indentation, and 
 have to be there too. The parts between the `...` lines have to be in order. A part with no
 unchanged lines is placed by the lines that it removes.
 
+Other code blocks are illustrations. But if one's label has the word `diff` or `patch`, as in
+`diff:main.py` or `python diff`, the lesson is refused: open a snippet with `diff`, or an
+illustration with `text`. The label is the text after the opening fence, up to any `=` or `"`.
+
 ## What's proved, and what's tested
 
 Proved, for every program and lesson, of each call that returns:

@@ -1,4 +1,5 @@
 // Finds the steps and the snippets in a lesson's Markdown.
+import unicode
 import ./markdown { Fence, Reader, opening_fence }
 import ./raw_html { OpenSpan }
 import ./snippets { Line }
@@ -19,6 +20,7 @@ pub table Flaw   | message: Str {
   open_comment   | "this comment is never closed"
   open_element   | "this HTML element is never closed"
   outside_margin | "this line isn't indented like the start of its code block"
+  unclear_label  | "this block's label is unclear: open a snippet with `diff`, or an illustration with `text`"
 }
 
 // A flaw in the Markdown that could hide a snippet, or change what's in one.
@@ -61,6 +63,10 @@ pub fn parse(text: Str) -> Lesson {
 
     kind = reader.read(lines[at], at + 1)
     if kind is :fence(fence) {
+      if names_change(fence.info) and snippet_language(fence.info) is none {
+        fail Unreadable { flaw: :unclear_label, line_number: at + 1 }
+      }
+
       end = end_of_block(lines, at, fence, reader)
       if snippet_language(fence.info) is some(language) {
         margin = margin_below(lines[at].cut_text(fence.bar).0)
@@ -163,6 +169,15 @@ fn snippet_language(info: Str) -> Text? {
   word = rest[1..].trim().cut(' ').0
   is_name = word.bytes.all(c => c.is_letter() or c.is_digit() or c is '+' | '#' | '-')
   if is_name { word } else { "" }
+}
+
+const label_end = ascii_set("=\"")
+
+// Whether a block's label has the word "diff" or "patch". A title after the label may have any
+// words.
+fn names_change(info: Str) -> Bool {
+  label = info.split_in(label_end)[0].lower_ascii()
+  unicode.split_where(label, c => not unicode.is_letter(c)).any(word => word is "diff" | "patch")
 }
 
 fn lines_inside(lines: [Text], start: Int, end: Int, margin: Str) -> List<Line> {
