@@ -207,6 +207,43 @@ test "a title, a longer word or a label that isn't shown as one is ordinary" wit
     """)
 }
 
+const already_printed = "this lesson already has printed checkpoints, so run the original"
+
+test "a printed lesson is refused, since its checkpoints may be out of date" with scenarios {
+  with_files(adds_a, "", () => {
+    write_file("printed.md", run_command("lesson.md").stdout.replace("+a", "+b"))
+    expect run_command("printed.md") == refusal("printed.md:9: {already_printed}")
+  })
+}
+
+const empty_checkpoint = "**Checkpoint 12.** Your program should now be empty.\n"
+
+test "a printed checkpoint is refused, even if it's after the one asked for" with scenarios {
+  lesson = "{adds_a}# Two\n\n```diff\n-a\n```\n\n{empty_checkpoint}"
+  expect_refused(lesson.replace("\n", each("\n", "\r\n")), 13, already_printed)
+}
+
+test "the first of a printed checkpoint and an unclear label is reported" with scenarios {
+  patch = "```patch\n+b\n```\n"
+  (rest, message) =
+    each((empty_checkpoint + patch, already_printed), (patch + empty_checkpoint, unclear_label))
+  expect_refused(adds_a + rest, 7, message)
+}
+
+test "the author's own checkpoint, or one in code or a comment, is ordinary" with scenarios {
+  expect_ordinary("""
+    **Checkpoint 1.** Show your teacher.
+
+    ```text
+    **Checkpoint 1.** Your program should now be empty.
+    ```
+
+    <!--
+    **Checkpoint 2.** Your whole program should now look like this:
+    -->
+    """)
+}
+
 test "a reader that goes away ends the tool with 141" with scenarios {
   with_files(two_steps, "a", () => {
     process = start_command("lesson.md -s start.py")
