@@ -1,4 +1,5 @@
-// Short ways to write programs and snippets in tests.
+// Short ways to write programs and snippets in tests, and to ask where a lesson is refused.
+import ./lessons
 import ./snippets { Line, Part }
 
 pub fn program_of(text: Str) -> List<Line> { snippets.starter_lines(text) }
@@ -9,3 +10,8 @@ pub fn snippet_lines(text: Str) -> List<Line> {
 }
 
 pub fn parts_of(text: Str) -> List<Part> { snippets.parse(snippet_lines(text)) }
+
+pub fn refused_line(text: Str) -> Int? {
+  _ = lessons.parse(text) catch e { return e.line_number }
+  none
+}

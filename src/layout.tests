@@ -1,5 +1,6 @@
 // Builds lessons from blocks in nested lists and quotes, so it's known which steps and snippets the
 // pupil sees, and checks that just those are found, or else that the right line is refused.
+import ./helpers { refused_line }
 import ./lessons
 
 // What a list or a quote puts in front of its first line, and in front of its others.
@@ -70,7 +71,8 @@ table Aside       | text: Str {
   start_past_html | "> <div>\nType `<!--`."
 }
 
-const decoy = "# Decoy\n```diff\n+decoy\n```\n```patch\n+decoy\n```"
+const decoy = "# Decoy\n```diff\n+decoy\n```\n```patch\n+decoy\n```\n"
+  + "**Checkpoint 1.** Your program should now be empty."
 
 // Ways to write a heading whose title is "Step N".
 table Heading  | text: Str {
@@ -141,12 +143,45 @@ fn Info.effect(self) -> Effect {
   :ignored
 }
 
-type Block = heading(Heading) | snippet(Layout) | labelled(Info, Layout) | aside(Aside, Layout)
+// Lines that introduce checkpoint N, in the command's words or in the author's.
+table Sentence | is_printed: Bool | text: Str {
+  whole        | true             | "**Checkpoint N.** Your whole program should now look like this:"
+  empty        | true             | "**Checkpoint N.** Your program should now be empty."
+  spaced       | true             | "**Checkpoint N.** Your program should now be empty. \t"
+  huge         | true             | "**Checkpoint 99999999999999999999N.** Your program should now be empty."
+  own          | false            | "**Checkpoint N.** Show your teacher."
+  longer       | false            | "**Checkpoint N.** Your program should now be empty. Is it?"
+  mentioned    | false            | "It says **Checkpoint N.** Your program should now be empty."
+  quoted       | false            | "> **Checkpoint N.** Your program should now be empty."
+  indented     | false            | "    **Checkpoint N.** Your program should now be empty."
+  unnumbered   | false            | "**Checkpoint .** Your program should now be empty."
+  lettered     | false            | "**Checkpoint Nb.** Your program should now be empty."
+  untitled     | false            | "Your whole program should now look like this:"
+}
+
+// Two lines that don't hide a line of text right below them.
+table Above      | text: Str {
+  blank          | "Run it.\n"
+  quote          | "> Run\n> it."
+  html           | "<div>\nRun it."
+  comment        | "<!--\n-->"
+  code           | "```\n```"
+  open_in_list   | "- ```\n  out"
+  indented_start | "***\n    <!--"
+}
+
+type Block =
+  | heading(Heading)
+  | snippet(Layout)
+  | labelled(Info, Layout)
+  | sentence(Sentence, Above)
+  | aside(Aside, Layout)
 
 fn Block.effect(self) -> Effect {
   match self {
     :snippet(_) => :applied
     :labelled(info, _) => info.effect()
+    :sentence(sentence, _) => if sentence.is_printed { :refused } else { :ignored }
     :heading(_) | :aside(_, _) => :ignored
   }
 }
@@ -173,6 +208,7 @@ fn Block.text(self, index: Int) -> Text {
     :heading(heading) => "{heading.text.replace("N", "{index}")}\n"
     :snippet(layout) => layout.wrap("```diff\n+{index}\n```")
     :labelled(info, layout) => layout.wrap("```{info.text()}\n+{index}\n```")
+    :sentence(sentence, above) => "{above.text}\n{sentence.text.replace("N", "{index}")}\n"
     :aside(aside, layout) => layout.wrap(aside.text.replace("DECOY", decoy))
   }
 }
@@ -184,7 +220,7 @@ fn check_found(blocks: [Block]) {
     if block is :heading(_) { title = "Step {index}" }
     match block.effect() {
       :applied => expected.push("{title}: +{index}")
-      // A layout puts two lines above its block.
+      // A fence and a sentence both have two lines above them.
       :refused => refused_lines.push(text.count("\n") + 3)
       :ignored => {}
     }
@@ -205,11 +241,6 @@ fn check_found(blocks: [Block]) {
   }
 
   expect found == expected
-}
-
-fn refused_line(text: Str) -> Int? {
-  _ = lessons.parse(text) catch e { return e.line_number }
-  none
 }
 
 test "just the steps and snippets that the pupil sees are found" (blocks: List<Block>) {
@@ -238,6 +269,10 @@ test "every short label that names a change is applied or refused, and no other 
       }
     }
   }
+}
+
+test "just the command's own sentences are refused, whatever is above them" {
+  check_found([:snippet(plain), :sentence(each(Sentence.all), each(Above.all)), :snippet(plain)])
 }
 
 test "no two asides hide the snippet between them, however they're laid out" {

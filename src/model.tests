@@ -1,6 +1,7 @@
 // Compares the printed lesson with a slow model of the rules, which uses none of the program's code
 // and tries every place. Lessons are built from a few lines, so that they often repeat.
 import ./following
+import ./helpers { refused_line }
 import ./lessons
 import ./printing
 import ./pupil { obey }
@@ -236,8 +237,16 @@ fn without_details(output: Str) -> (Text, List<Text>) {
 
 fn compare_with_model(starter: [Text], drafts: [Draft], is_careful: Bool) {
   example = write_lesson(starter, drafts, is_careful)
-  (outline, hints) = without_details(printed(example.lesson, starter))
+  output = printed(example.lesson, starter)
+  (outline, hints) = without_details(output)
   expect outline == example.expected
+
+  // No checkpoint survives a second run. The other notes are ordinary text.
+  if output.lines().find_where(line => line.contains("Checkpoint")) is some(at) {
+    expect refused_line(output) == at + 1
+  } else {
+    expect refused_line(output) is none
+  }
 
   var program = copy starter
   for index, shown in example.applied {
