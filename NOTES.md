@@ -63,9 +63,14 @@
 - A lesson is refused with exit code 2, and isn't printed, if it has no snippets, a code block, a
   comment or one of those elements that never ends, or a snippet's line that's outside its block's
   indentation.
+- So is a lesson that has, as a whole line, either sentence with which the command introduces a
+  checkpoint, with any number. White space after it makes no difference, but a line that's indented
+  or quoted, or has other words, is ordinary text.
+- A label or a checkpoint's sentence doesn't count inside a code block, or in the HTML where
+  snippets are skipped. Of several lines to refuse, the first is reported, even with `--checkpoint`.
 - A hint's line numbers are those that the pupil sees after making the changes above it.
 - `--checkpoint N` succeeds if that step is verified, even if a later one has a mismatch. If it
   isn't, no program is printed, and the exit code is 1.
 - A mismatch is also reported on standard error, with the line where its snippet begins.
-- Hints and checkpoints that are already in a lesson are kept as its text, and aren't checked.
+- Hints and marks that are already in a lesson are kept as its text, and aren't checked.
 - Files are UTF-8. A byte-order mark is dropped, and every line is printed with a plain line feed.

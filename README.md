@@ -19,6 +19,9 @@ the program begins empty. To see a mismatch, change an early step and forget a l
 > **Mismatch:** This snippet matches no place. It expects `size = 80` (lesson line 28), but line 4
 > of the program is `size = 60`. That line comes from lesson line 11.
 
+The printed lesson isn't input, so edit and run the original. A lesson that already has printed
+checkpoints is refused, since they may be out of date.
+
 It exits with 0 if all is well, 1 for a mismatch, 2 for input or options that it can't use, and 3
 if its output couldn't be written.
 

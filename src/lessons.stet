@@ -1,5 +1,6 @@
 // Finds the steps and the snippets in a lesson's Markdown.
 import unicode
+import ./checkpoints
 import ./markdown { Fence, Reader, opening_fence }
 import ./raw_html { OpenSpan }
 import ./snippets { Line }
@@ -21,9 +22,10 @@ pub table Flaw   | message: Str {
   open_element   | "this HTML element is never closed"
   outside_margin | "this line isn't indented like the start of its code block"
   unclear_label  | "this block's label is unclear: open a snippet with `diff`, or an illustration with `text`"
+  old_checkpoint | "this lesson already has printed checkpoints, so run the original"
 }
 
-// A flaw in the Markdown that could hide a snippet, or change what's in one.
+// A flaw in the Markdown that could hide a snippet, change what's in one, or pass for checked code.
 pub data Unreadable { flaw: Flaw, line_number: Int }
 
 spec fn is_behind_margin(written: Text, margin: Str, line: Line) -> Bool {
@@ -60,6 +62,10 @@ pub fn parse(text: Str) -> Lesson {
   while at < lines.size {
     invariant at >= 0 and are_written_in(lines, step.snippets)
     invariant every found in steps { are_written_in(lines, found.snippets) }
+
+    if checkpoints.is_introduction(lines[at]) {
+      fail Unreadable { flaw: :old_checkpoint, line_number: at + 1 }
+    }
 
     kind = reader.read(lines[at], at + 1)
     if kind is :fence(fence) {

@@ -1,10 +1,9 @@
 // Writes the lesson out again, with notes between its lines.
+import ./checkpoints
 import ./explaining
 import ./following { Outcome }
 import ./hints { Hint }
 import ./lessons { Lesson, Snippet, Step }
-import ./snippets { Line }
-import ./wording
 
 // Markdown that goes after the lesson's first `at` lines.
 data Note { at: Int, text: Text, margin: Text = "" }
@@ -38,7 +37,8 @@ fn language_of(lesson: Lesson) -> Text {
 fn notes_for(step: Step, number: Int, outcome: Outcome, language: Str) -> List<Note> {
   match outcome {
     :verified(program, hints) => {
-      hint_notes(step, hints) + [Note { at: step.end, text: checkpoint(number, program, language) }]
+      text = checkpoints.markdown(number, program, language)
+      hint_notes(step, hints) + [Note { at: step.end, text }]
     }
     :stopped(stop) => {
       text = "> **Mismatch:** {explaining.explain(stop)}"
@@ -54,15 +54,6 @@ fn hint_notes(step: Step, hints: [Hint]) -> List<Note> {
 
 fn below(snippet: Snippet, text: Str) -> Note {
   Note { at: snippet.end, text, margin: snippet.margin }
-}
-
-fn checkpoint(number: Int, program: [Line], language: Str) -> Text {
-  if program.is_empty() {
-    return "**Checkpoint {number}.** Your program should now be empty."
-  }
-
-  block = wording.code_block(program, language)
-  "**Checkpoint {number}.** Your whole program should now look like this:\n\n{block}"
 }
 
 // Puts each note in its place, with a blank line on each side so that it joins no paragraph.
