@@ -110,6 +110,41 @@ test "a step under an underlined heading is marked as unverified" with scenarios
   })
 }
 
+const unverified_snippet =
+  "> **Unverified:** an earlier snippet has a mismatch, so this one wasn't checked."
+
+test "in a list of steps, each snippet after a mismatch is marked" with scenarios {
+  hashes = each("## ", "")
+  one = "1. {hashes}One\n\n   ```diff\n    z\n   +a\n   ```\n"
+  two = "2. {hashes}Two\n\n   ```diff\n    a\n   +b\n   ```\n"
+  reason =
+    "This snippet shows existing code, but the program is empty. Is the starter file missing?"
+  stdout = "{one}\n   > **Mismatch:** {reason}\n\n{two}\n   {unverified_snippet}\n"
+  stderr = "addup: lesson.md:3: mismatch\n{reason}\n"
+  with_files("{one}\n{two}", "", () => {
+    expect run_command("lesson.md") == CommandResult { exit_code: 1, stdout, stderr }
+  })
+}
+
+test "a mismatch's step has a mark for each later snippet, and later steps have one"
+    with scenarios {
+  broken = "```diff\n z\n+b\n```\n\n"
+  tip = "> Tip:\n>\n> ```diff\n>  a\n> +c\n> ```\n"
+  unmarked = "\nThen:\n\n```diff\nno mark\n```\n\n"
+  later = "```diff\n a\n+d\n```\n\n```diff\n d\n+e\n```\n"
+  reason = "The code that starts at `z` (lesson line 8) isn't in the program."
+  stdout = "{adds_a}> **Where:** Add 1 new line to your empty file.\n\n"
+    + "{broken}> **Mismatch:** {reason}\n\n"
+    + "{tip}>\n> {unverified_snippet}\n"
+    + "{unmarked}{unverified_snippet}\n\n"
+    + "# Two\n\n> **Unverified:** an earlier step has a mismatch, so this one wasn't checked.\n\n"
+    + later
+  stderr = "addup: lesson.md:7: mismatch in \"One\"\n{reason}\n1 later step is unverified.\n"
+  with_files("{adds_a}{broken}{tip}{unmarked}# Two\n\n{later}", "", () => {
+    expect run_command("lesson.md") == CommandResult { exit_code: 1, stdout, stderr }
+  })
+}
+
 test "one checkpoint can be printed by itself, if it's verified" with scenarios {
   with_files(two_steps + "# Three\n```diff\n-z\n```\n# Four\n```diff\n b\n```", "a", () => {
     expect run_command("lesson.md -s start.py --checkpoint 1") == CommandResult { stdout: "a\nb\n" }
