@@ -54,9 +54,19 @@ spec fn is_outcome_of(before: [Line], step: Step, outcome: Outcome) -> Bool {
   }
 }
 
+// Whether each snippet that was applied has a hint.
+pub spec fn has_all_hints(step: Step, outcome: Outcome) -> Bool {
+  match outcome {
+    :verified(_, hints) => hints.size == step.snippets.size
+    :stopped(stop) => stop.hints.size == stop.snippet and stop.snippet < step.snippets.size
+    :unverified => true
+  }
+}
+
 // Returns an outcome for each step.
 pub fn follow(starter: [Line], steps: [Step]) -> List<Outcome> {
   claim result.size == steps.size
+  claim every i, step in steps { has_all_hints(step, result[i]) }
 
   // The first step starts from the starter file, and each other from the checkpoint before it.
   claim if not steps.is_empty() { is_outcome_of(starter, steps[0], result[0]) }
@@ -95,6 +105,7 @@ pub fn follow(starter: [Line], steps: [Step]) -> List<Outcome> {
 fn follow_step(before: [Line], step: Step) -> Outcome {
   claim result is not :unverified
   claim is_outcome_of(before, step, result)
+  claim has_all_hints(step, result)
   claim if result is :verified(checkpoint, _) {
     every line in checkpoint { before.has(line) or step_shows(step, line) }
   }

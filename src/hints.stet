@@ -112,6 +112,8 @@ fn edit_for(lines: [MarkedLine], start: Int, end: Int, line_number: Int) -> Edit
 }
 
 pub fn Hint.markdown(self) -> Text {
+  claim "> **Where:**".bytes.is_prefix_of(result.bytes)
+
   match @edits {
     [] => "> **Where:** There's nothing to change here."
     [only] => "> **Where:** {only.instruction()}"

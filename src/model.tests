@@ -172,6 +172,7 @@ fn model_checkpoint(number: Int, program: [Text]) -> Text {
 // one.
 fn write_lesson(starter: [Text], drafts: [Draft], is_careful: Bool) -> Example {
   var example = Example {}, program = copy starter, is_verified = true, step = 0
+  var mismatch_step: Int? = none
   for index, draft in drafts {
     if index == 0 or draft.begins_step {
       step += 1
@@ -193,7 +194,10 @@ fn write_lesson(starter: [Text], drafts: [Draft], is_careful: Bool) -> Example {
       example.expect_note("Where", draft.container)
     } else if is_verified {
       is_verified = false
+      mismatch_step = step
       example.expect_note("Mismatch", draft.container)
+    } else if mismatch_step == step {
+      example.expect_note("Unverified", draft.container)
     }
 
     example.write("{draft.container.margin}Try it.\n\n")

@@ -1,7 +1,7 @@
 // Writes the lesson out again, with notes between its lines.
 import ./checkpoints
 import ./explaining
-import ./following { Outcome }
+import ./following { Outcome, has_all_hints }
 import ./hints { Hint }
 import ./lessons { Lesson, Snippet, Step }
 
@@ -11,8 +11,23 @@ data Note { at: Int, text: Text, margin: Text = "" }
 const unverified_mark =
   "> **Unverified:** an earlier step has a mismatch, so this one wasn't checked."
 
+spec fn has_note(notes: [Note], at: Int, label: [u8]) -> Bool {
+  any note in notes { note.at == at and label.is_prefix_of(note.text.bytes) }
+}
+
+// Whether each snippet has a hint, a mismatch or an unverified mark, its own or its step's.
+spec fn is_fully_noted(step: Step, notes: [Note]) -> Bool {
+  every snippet in step.snippets {
+    has_note(notes, snippet.end, "> **Where:**")
+      or has_note(notes, snippet.end, "> **Mismatch:**")
+      or has_note(notes, snippet.end, "> **Unverified:**")
+      or has_note(notes, step.body, "> **Unverified:**")
+  }
+}
+
 pub fn annotate(lesson: Lesson, outcomes: [Outcome]) -> Text {
   require outcomes.size == lesson.steps.size
+  proved require every i, step in lesson.steps { has_all_hints(step, outcomes[i]) }
 
   language = language_of(lesson)
   var notes = List<Note>()
@@ -20,7 +35,7 @@ pub fn annotate(lesson: Lesson, outcomes: [Outcome]) -> Text {
     notes.append(notes_for(step, index + 1, outcomes[index], language))
   }
 
-  weave(lesson.lines, notes)
+  weave(lesson, notes)
 }
 
 // A lesson builds one file, so the first snippet that names a language speaks for them all.
@@ -35,6 +50,16 @@ fn language_of(lesson: Lesson) -> Text {
 }
 
 fn notes_for(step: Step, number: Int, outcome: Outcome, language: Str) -> List<Note> {
+  claim if has_all_hints(step, outcome) { is_fully_noted(step, result) }
+
+  // What wasn't checked is marked as unverified.
+  claim if outcome is :unverified { has_note(result, step.body, "> **Unverified:**") }
+  claim if outcome is :stopped(stop) {
+    every i in stop.snippet + 1..step.snippets.size {
+      has_note(result, step.snippets[i].end, "> **Unverified:**")
+    }
+  }
+
   match outcome {
     :verified(program, hints) => {
       text = checkpoints.markdown(number, program, language)
@@ -49,6 +74,10 @@ fn notes_for(step: Step, number: Int, outcome: Outcome, language: Str) -> List<N
 }
 
 fn hint_notes(step: Step, hints: [Hint]) -> List<Note> {
+  claim every i, snippet in step.snippets {
+    if i < hints.size { has_note(result, snippet.end, "> **Where:**") }
+  }
+
   List.filled_by(hints.size, index => below(step.snippets[index], hints[index].markdown()))
 }
 
@@ -57,7 +86,11 @@ fn below(snippet: Snippet, text: Str) -> Note {
 }
 
 // Puts each note in its place, with a blank line on each side so that it joins no paragraph.
-fn weave(lines: [Text], notes: [Note]) -> Text {
+fn weave(lesson: Lesson, notes: [Note]) -> Text {
+  // A snippet with no note would look as if it had passed.
+  proved require every step in lesson.steps { is_fully_noted(step, notes) }
+
+  lines = lesson.lines
   var out = "", done = 0
   for index, note in notes {
     for line in lines[done..note.at] { out.add("{line}\n") }
