@@ -38,13 +38,16 @@
 5. A pupil who follows the hints ends up with the checkpoint.
 6. All of my lesson is printed, in order and as I wrote it.
 7. A block that the pupil sees, labelled `diff` or `patch`, is never skipped in silence.
+8. Every snippet in a printed lesson has a hint, a mismatch or an unverified mark, its own or its
+   step's.
 
 ## Other rules
 
 - Checkpoints are numbered from 1, counting only the sections that have snippets, whatever numbers
   their headings have. Snippets before the first heading make a step too.
-- A step with a mismatch has no checkpoint. Its snippets before the mismatch keep their hints, and
-  those after it aren't tried.
+- A step with a mismatch has no checkpoint. Its snippets before the mismatch keep their hints. Those
+  after it aren't tried, and each has an unverified mark, placed and indented as its hint would have
+  been. A later step has just one mark, below its heading. Standard error counts only those steps.
 - A snippet's line that has no mark is a mismatch.
 - `…` leaves code out as `...` does. After a mark, either one is ordinary code.
 - White space at the end of a line has to match too, and a tab never matches spaces.

@@ -2,8 +2,8 @@
 
 Checks that a coding lesson adds up. It follows the marked code changes through a Markdown lesson,
 without running anything, and prints the lesson with a hint below each snippet and the pupil's whole
-program after each step. If a snippet doesn't fit, it says why, and marks the later steps as
-unverified.
+program after each step. If a snippet doesn't fit, it says why, and marks the rest of that step's
+snippets, and the later steps, as unverified.
 
 Build it with `stet build -o tmp/addup`, and then:
 
@@ -69,6 +69,9 @@ Proved, for every program and lesson, of each call that returns:
 - Every line in a checkpoint came in the starter file, or is a `+` line of that step or an earlier
   one.
 - A step is unverified exactly when an earlier one has a mismatch, and then has no checkpoint.
+- A note is made for every snippet that's found: a hint, a mismatch or an unverified mark, its own
+  or its step's. Each snippet after a mismatch gets such a mark. Putting the notes between the
+  lesson's lines, and indenting them, is only tested.
 - Each snippet that applies has a list of edits, from which its hint is worded. Making them in order
   gives the next program, and takes typing just the added lines. Each edit's line number, the line
   above it, the lines that it deletes and whether it's at the end are true of the pupil's program.

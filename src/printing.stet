@@ -8,8 +8,11 @@ import ./lessons { Lesson, Snippet, Step }
 // Markdown that goes after the lesson's first `at` lines.
 data Note { at: Int, text: Text, margin: Text = "" }
 
-const unverified_mark =
+const unverified_step =
   "> **Unverified:** an earlier step has a mismatch, so this one wasn't checked."
+
+const unverified_snippet =
+  "> **Unverified:** an earlier snippet has a mismatch, so this one wasn't checked."
 
 spec fn has_note(notes: [Note], at: Int, label: [u8]) -> Bool {
   any note in notes { note.at == at and label.is_prefix_of(note.text.bytes) }
@@ -67,9 +70,10 @@ fn notes_for(step: Step, number: Int, outcome: Outcome, language: Str) -> List<N
     }
     :stopped(stop) => {
       text = "> **Mismatch:** {explaining.explain(stop)}"
-      hint_notes(step, stop.hints) + [below(step.snippets[stop.snippet], text)]
+      later = step.snippets[stop.snippet + 1..].map(snippet => below(snippet, unverified_snippet))
+      hint_notes(step, stop.hints) + [below(step.snippets[stop.snippet], text)] + later
     }
-    :unverified => [Note { at: step.body, text: unverified_mark }]
+    :unverified => [Note { at: step.body, text: unverified_step }]
   }
 }
 
