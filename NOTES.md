@@ -2,32 +2,9 @@
 
 ## Open questions about the spec
 
-- **Do removed lines help to place a snippet?** The spec says that the *unchanged* lines have to
-  match one place, so where those match two, the snippet is refused even if its removed lines are at
-  only one of them. A removed line between two unchanged ones only says how far apart they are. The
-  spec doesn't cover code that shows no unchanged lines, such as `-speed = 1` and then `+speed = 2`.
-  That is placed by its removed lines, which have to match exactly one place.
-- **Where do added lines go if nothing is shown beside them?** They're refused, even after a `...`,
-  unless there's only one place for them, as in an empty program. They could mean the end of a
-  function as easily as the end of the program.
-- **What do lessons look like?** The spec gives no format. They're taken to be Markdown, with
-  snippets in `diff` code blocks, and a step under each heading.
-- **What is hidden from the pupil?** That depends on how the lesson is published. HTML comments and
-  elements such as `<script>` are taken to hide a snippet, but not `<div hidden>` or a style sheet.
-  As in CommonMark, a `<!--` in a sentence hides no code block, so a lesson about HTML can mention
-  it.
-- **Which Markdown does the publisher use?** It's taken to be CommonMark, except that a snippet
-  counts however far it's indented, and a snippet or a `#` heading counts right below an HTML tag.
-  Other publishers show those, but CommonMark shows them as plain text. So an indented example of
-  how to write a snippet is applied.
 - **Should a `patch` fence inside an illustration be refused?** If an author forgets to close an
   illustration, it runs on to the end of the next block. That's refused if the next is a snippet. If
-  it's labelled `patch` or the like, the lesson passes, since text inside a code block doesn't count.
-- **Can a step be a list's item or a quote?** A heading after a bullet or a `>` doesn't begin one,
-  and nor does an underlined heading in a list. So such steps get one checkpoint between them, and
-  after a mismatch, the rest of them aren't marked as unverified.
-- **Can a program have several files?** The spec speaks of one starter file, so a lesson builds one.
-- **Are checkpoint files saved?** The spec says that the command prints them, so it writes no files.
+  it's labelled `patch` or the like, the lesson passes, since text in a code block doesn't count.
 
 ## Rules that must always hold
 
@@ -43,6 +20,15 @@
 
 ## Other rules
 
+- Removed lines break no tie: where the unchanged lines match two places, the snippet is refused. A
+  removed line between two unchanged ones only says how far apart they are. A part with no unchanged
+  lines is placed by its removed lines, which have to match exactly one place.
+- Added lines with nothing beside them are refused, even after a `...`, unless they have only one
+  place, as in an empty program.
+- Lessons are Markdown, read as CommonMark, except that a snippet counts however far it's indented,
+  and a snippet or a `#` heading counts right below an HTML tag.
+- A heading after a bullet or a `>` begins no step, and nor does an underlined heading in a list.
+- For now a lesson builds one file, and the command saves nothing.
 - Checkpoints are numbered from 1, counting only the sections that have snippets, whatever numbers
   their headings have. Snippets before the first heading make a step too.
 - A step with a mismatch has no checkpoint. Its snippets before the mismatch keep their hints. Those
@@ -62,7 +48,8 @@
 - Snippets and headings in an HTML comment are skipped, since the pupil never sees them. The comment
   has to begin a line, be on the line where another ends, or be in a block of HTML such as
   `<details>` or a tag on a line of its own. The same goes for `<pre>`, `<script>`, `<style>` and
-  `<textarea>`. Any of these that begins in indented code hides nothing below that code.
+  `<textarea>`. Any of these that begins in indented code hides nothing below that code, and a
+  `<!--` in a sentence hides no code block. Only comments and those four elements hide a snippet.
 - A lesson is refused with exit code 2, and isn't printed, if it has no snippets, a code block, a
   comment or one of those elements that never ends, or a snippet's line that's outside its block's
   indentation.

@@ -19,9 +19,6 @@ the program begins empty. To see a mismatch, change an early step and forget a l
 > **Mismatch:** This snippet matches no place. It expects `size = 80` (lesson line 28), but line 4
 > of the program is `size = 60`. That line comes from lesson line 11.
 
-The printed lesson isn't input, so edit and run the original. A lesson that already has printed
-checkpoints is refused, since they may be out of date.
-
 It exits with 0 if all is well, 1 for a mismatch, 2 for input or options that it can't use, and 3
 if its output couldn't be written.
 
@@ -53,6 +50,17 @@ Other code blocks are illustrations. But if one's label has the word `diff` or `
 `diff:main.py` or `python diff`, the lesson is refused: open a snippet with `diff`, or an
 illustration with `text`. The label is the text after the opening fence, up to any `=` or `"`.
 
+## Limits
+
+- A snippet is applied even if it's indented as an example, or hidden by an attribute or a style
+  sheet. To show one without applying it, label it `text`. To hide one, put it in an HTML comment.
+- Marks in a block labelled just `python` aren't followed, and there's no warning. Write
+  `diff python`.
+- A list of steps shares one checkpoint, even if its items begin like `1. ## One`. For a checkpoint
+  after each, give each a heading on a line of its own.
+- The printed lesson isn't input, so edit and run the original. A lesson that already has printed
+  checkpoints is refused, since they may be out of date.
+
 ## What's proved, and what's tested
 
 Proved, for every program and lesson, of each call that returns:
@@ -82,6 +90,8 @@ The proofs stop short of the text that's read and printed. These are only tested
   the pupil sees a snippet. Lessons are generated from known headings, snippets, illustrations and
   HTML, in nested lists and quotes. Some are compared with a slow model that tries every place. No
   test compares them with a Markdown renderer.
+- **Refusing an unclear label or a printed checkpoint.** Labels are generated from known words, and
+  each lesson that's printed for the model is read a second time.
 - **The words of a hint.** A simulated pupil follows them on the model's lessons, and checks each
   number, quoted line, indentation and "at the very end".
 - **Printing** the whole lesson, with its checkpoints and its marks, which the same model checks.

@@ -143,3 +143,29 @@ test "a snippet counts in an indented tip, or right below a tag" {
   expect outline("!!! tip\n    Add:\n    ```diff\n    +a\n    ```") == "untitled: +a"
   expect outline("<details>\n1. Add:\n    ```diff\n    +a\n    ```\n</details>") == "untitled: +a"
 }
+
+test "a snippet counts if it's indented as an example, or hidden by an attribute or a style" {
+  expect outline("Write:\n\n    ```diff\n    +a\n    ```") == "untitled: +a"
+
+  opening = each("<div hidden>", "<style>div \{ display: none }</style>\n<div>", "<template>")
+  expect outline("{opening}\n\n```diff\n+a\n```") == "untitled: +a"
+}
+
+test "an unclear label is refused wherever a snippet would count" {
+  text = each("Write:\n\n    ```patch\n    +a\n    ```", "<div hidden>\n<br>\n```patch\n+a\n```")
+  expect parse(text) fails Unreadable { flaw: :unclear_label, line_number: 3 }
+}
+
+test "marks aren't followed in a block that's labelled with just a language" {
+  expect outline("```python\n a\n+b\n```") == ""
+}
+
+test "a heading after a bullet or a quote's mark begins no step" {
+  heading = each("2. ## Two", "- ## Two", "> ## Two", "- Two\n  ---")
+  expect outline("# One\n```diff\n+a\n```\n{heading}\n\n```diff\n+b\n```") == "One: +a | +b"
+}
+
+test "a quoted snippet keeps the margin of its opening fence" {
+  expect outline(">```diff\n> +a\n> ```") == "untitled:  +a"
+  expect parse("> ```diff\n>+a\n> ```") fails Unreadable { flaw: :outside_margin, line_number: 2 }
+}
