@@ -33,3 +33,23 @@ code=0
 "$PROGRAM" lesson.md --starter starter > out 2> err || code=$?
 [ "$code" = 1 ]
 grep -qF 'It expects `pen.forward(20)` (lesson line 1002)' err
+
+# A list of 100,000 steps has a mismatch in its first.
+awk 'BEGIN { for (i = 1; i <= 100000; i++) print "- Step " i "\n  ```diff\n   z\n  ```" }' > lesson.md
+code=0
+"$PROGRAM" lesson.md > out 2> err || code=$?
+[ "$code" = 1 ]
+[ "$(grep -c '^  > \*\*Unverified' out)" = 99999 ]
+
+# Below them is a label of a million words, of which only the last names a change.
+awk 'BEGIN {
+  printf "```"
+  for (i = 0; i < 1000000; i++) printf "word "
+  print "patch\n```"
+}' >> lesson.md
+
+code=0
+"$PROGRAM" lesson.md > out 2> err || code=$?
+[ "$code" = 2 ]
+[ ! -s out ]
+grep -qF "lesson.md:400001: this block's label is unclear" err
