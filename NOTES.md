@@ -2,9 +2,9 @@
 
 ## Open questions about the spec
 
-- **Should a `patch` fence inside an illustration be refused?** If an author forgets to close an
-  illustration, it runs on to the end of the next block. That's refused if the next is a snippet. If
-  it's labelled `patch` or the like, the lesson passes, since text in a code block doesn't count.
+- **Should two starter files that clash only with each other be refused?** A starter may have both
+  `Cat.png` and `cat.png`. The ticket refuses a lesson at a snippet's line, and here no snippet is at
+  fault, so both files are accepted and saved. On a disk that ignores case, saving then exits with 3.
 
 ## Rules that must always hold
 
@@ -17,6 +17,10 @@
 7. A block that the pupil sees, labelled `diff` or `patch`, is never skipped in silence.
 8. Every snippet in a printed lesson has a hint, a mismatch or an unverified mark, its own or its
    step's.
+9. A snippet changes no file but its own, and the rules above hold for every file.
+10. A saved folder is a whole, verified checkpoint, and agrees with the printed one.
+11. Saving never overwrites anything, or writes a file outside DIR.
+12. A refusal prints nothing but its reason, and writes nothing.
 
 ## Other rules
 
@@ -28,7 +32,21 @@
 - Lessons are Markdown, read as CommonMark, except that a snippet counts however far it's indented,
   and a snippet or a `#` heading counts right below an HTML tag.
 - A heading after a bullet or a `>` begins no step, and nor does an underlined heading in a list.
-- For now a lesson builds one file, and the command saves nothing.
+- A name is a word of a snippet's opening line that begins with `file=`, in lower case. White space
+  separates words, even in quotes. The language is read as if that word weren't there, so it may
+  come before or after it.
+- A bad name counts as a name, so a first snippet that has none is reported before it.
+- Only whole names clash, so `CSS/a.css` and `css/b.css` don't.
+- The starter folder may itself be a link. Its empty folders clash with nothing, and aren't saved.
+  Its files may have any names. Each one that a snippet names has to be text, even after a mismatch.
+- A starter's file is saved byte for byte until the step that first names it. Saved files get the
+  usual permissions of a new file, and not the starter's.
+- `--save` makes any missing folders above DIR. If no step is verified, DIR is empty. A starter's
+  file that can't be read is refused before anything is written.
+- If saving fails, the lesson is still printed, and the folders that were finished stay. Exit code 3
+  outranks a mismatch's 1.
+- `--file` has to match a name's case. One that hasn't been named by step N is refused, even if that
+  step isn't verified.
 - Checkpoints are numbered from 1, counting only the sections that have snippets, whatever numbers
   their headings have. Snippets before the first heading make a step too.
 - A step with a mismatch has no checkpoint. Its snippets before the mismatch keep their hints. Those
@@ -43,7 +61,8 @@
   refused, and `dispatch` and `différence` are illustrations. A label is refused wherever a snippet
   would count, even if its block is indented.
 - A code block's closing fence has to be in the same list item or quote. An illustration that has
-  none ends with its item, its quote or its indented code.
+  none ends with its item, its quote or its indented code. It's refused as never closed if it first
+  runs into a fence like its own that opens a snippet, or is labelled `diff` or `patch`.
 - Each line of a quoted snippet needs the margin of its opening fence, with any space after `>`.
 - Snippets and headings in an HTML comment are skipped, since the pupil never sees them. The comment
   has to begin a line, be on the line where another ends, or be in a block of HTML such as
@@ -56,8 +75,10 @@
 - So is a lesson that has, as a whole line, either sentence with which the command introduces a
   checkpoint, with any number. White space after it makes no difference, but a line that's indented
   or quoted, or has other words, is ordinary text.
-- A label or a checkpoint's sentence doesn't count inside a code block, or in the HTML where
-  snippets are skipped. Of several lines to refuse, the first is reported, even with `--checkpoint`.
+- Otherwise a label or a checkpoint's sentence doesn't count inside a code block, or in the HTML
+  where snippets are skipped.
+- Of several lines to refuse, the first is reported, even with `--checkpoint`. Reading stops there,
+  so a name below it doesn't make the first snippet's name missing.
 - A hint's line numbers are those that the pupil sees after making the changes above it.
 - `--checkpoint N` succeeds if that step is verified, even if a later one has a mismatch. If it
   isn't, no program is printed, and the exit code is 1.
