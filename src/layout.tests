@@ -40,7 +40,7 @@ table Aside       | text: Str {
   backticks       | "```\nout\n```"
   tildes          | "~~~text\nout\n\n~~~"
   fence_in_code   | "```\n    ```\n> ```\n```"
-  label_in_code   | "```text\n```patch\n```"
+  label_in_code   | "````text\n```patch\n````"
   snippet_in_code | "````markdown\nDECOY\n````"
   open_in_quote   | "> ```\n> out"
   open_in_list    | "- ~~~\n  out"

@@ -151,9 +151,11 @@ fn end_of_block(lines: [Text], start: Int, fence: Fence, reader: Reader) -> Int 
     // If a snippet begins here, this block's closing fence was forgotten, and it would hide that
     // one. In a snippet, what looks like a margin is a mark and its code.
     content = if is_snippet { line } else { markdown.without_margin(line) }
-    if info_after(content, fence.bar) is some(info) and snippet_language(info) is not none {
-      fail never_closed
-    }
+    info = info_after(content, fence.bar) else continue
+    if snippet_language(info) is not none { fail never_closed }
+
+    // An illustration would also hide a label that has to be refused.
+    if not is_snippet and names_change(info) { fail never_closed }
   }
 
   if is_snippet or not reader.is_nested() { fail never_closed }

@@ -112,6 +112,18 @@ test "a forgotten closing fence doesn't hide a snippet in a list or a quote" {
   }
 }
 
+test "a forgotten closing fence doesn't hide a block that's labelled as a change" {
+  fence = "{each("", "> ", "- ", "    ")}{each("```", "````")}"
+  expect parse(
+    "```text\nout\n\n{fence}{each("patch", "diff:a.py", "js DIFF")}\n+a\n```"
+  ) fails Unreadable { flaw: :open_block, line_number: 1 }
+  expect outline("```text\nout\n\n{fence}{each("dispatch", "js title=patch")}\n+a\n```") == ""
+}
+
+test "a snippet's unchanged line may be a fence that's labelled as a patch" {
+  expect outline("```diff\n ```patch\n+a\n```") == "untitled:  ```patch,+a"
+}
+
 test "a comment's mark in indented code hides nothing below that code" {
   code = each("Type:\n\n    <!--", "Type:\n\n\t<!--", "1. Type:\n\n       <div> <!--")
   expect outline("{code}\n\n```diff\n+a\n```\nEnd it with:\n\n    -->") == "untitled: +a"

@@ -218,6 +218,11 @@ test "an unclear label is reported in a lesson that has no snippets" with scenar
   expect_refused("~~~patch\n+a\n~~~\n", 1, unclear_label)
 }
 
+test "an illustration that runs into a block labelled as a change is refused" with scenarios {
+  lesson = "{adds_a}```text\nhello\n\n```patch\n a\n+b\n```\n"
+  expect_refused(lesson, 7, "this code block is never closed")
+}
+
 test "a title, a longer word or a label that isn't shown as one is ordinary" with scenarios {
   expect_ordinary("""
     ```python title="pumpkin patch"
