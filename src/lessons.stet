@@ -2,12 +2,20 @@
 import unicode
 import ./checkpoints
 import ./markdown { Fence, Reader, opening_fence }
+import ./names { unnamed }
 import ./raw_html { OpenSpan }
 import ./snippets { Line }
 
 // `start` and `end` are the range of the lesson's lines that hold it, with both fences. The margin
 // is what a list or a quote puts in front of each of them.
-pub data Snippet { lines: List<Line>, language: Text, margin: Text, start: Int, end: Int }
+pub data Snippet {
+  lines: List<Line>,
+  file: Text,
+  language: Text,
+  margin: Text,
+  start: Int,
+  end: Int,
+}
 
 // The lines from a heading up to the next. Only those before the first heading have no title.
 // `body` is the first line below the heading.
@@ -23,6 +31,10 @@ pub table Flaw   | message: Str {
   outside_margin | "this line isn't indented like the start of its code block"
   unclear_label  | "this block's label is unclear: open a snippet with `diff`, or an illustration with `text`"
   old_checkpoint | "this lesson already has printed checkpoints, so run the original"
+  missing_name   | "the first snippet needs `file=NAME`, since a later one names its file"
+  two_names      | "this snippet has more than one `file=NAME`"
+  bad_name       | "each part of a file's name has to be ASCII letters, digits, `_`, `-` and `.`, and can't be empty or begin with `.`"
+  clashing_name  | "this file's name clashes with another in the lesson or the starter: they differ only in case, or one is the other's folder"
 }
 
 // A flaw in the Markdown that could hide a snippet, change what's in one, or pass for checked code.
@@ -51,14 +63,15 @@ spec fn are_written_in(lines: [Text], shown: [Snippet]) -> Bool {
   every snippet in shown { is_written_in(lines, snippet) }
 }
 
-pub fn parse(text: Str) -> Lesson {
+// No snippet's name may clash with those of the starter's files.
+pub fn parse(text: Str, starter_names: [Text] = []) -> Lesson {
   claim if succeeds {
     every found in result.steps { are_written_in(result.lines, found.snippets) }
   }
 
   lines: List<Text> = text.lines().map(line => copy line)
   var steps = List<Step>(), step = Step { title: none, start: 0, body: 0, end: lines.size }, at = 0
-  var reader = Reader.new()
+  var reader = Reader.new(), naming = Naming.new(starter_names)
   while at < lines.size {
     invariant at >= 0 and are_written_in(lines, step.snippets)
     invariant every found in steps { are_written_in(lines, found.snippets) }
@@ -73,14 +86,16 @@ pub fn parse(text: Str) -> Lesson {
         fail Unreadable { flaw: :unclear_label, line_number: at + 1 }
       }
 
-      end = end_of_block(lines, at, fence, reader)
       if snippet_language(fence.info) is some(language) {
+        file = naming.next_file(fence.info, at + 1)
+        end = end_of_block(lines, at, fence, reader)
         margin = margin_below(lines[at].cut_text(fence.bar).0)
         inside = lines_inside(lines, at + 1, end - 1, margin)
-        step.snippets.push(Snippet { lines: inside, language, margin, start: at, end })
+        step.snippets.push(Snippet { lines: inside, file, language, margin, start: at, end })
+        at = end
+      } else {
+        at = end_of_block(lines, at, fence, reader)
       }
-
-      at = end
     } else if kind is :span(open) {
       // The pupil sees no snippet or heading in a comment, a <pre> or the like.
       at = end_of_spans(lines, at + 1, open, reader)
@@ -96,6 +111,41 @@ pub fn parse(text: Str) -> Lesson {
   steps.push(step)
   steps.retain(section => not section.snippets.is_empty())
   Lesson { lines, steps }
+}
+
+// What the snippets so far have said about files. `file` is the last one's, and `unnamed_line` is
+// where the first one opens, if it has no name.
+data Naming { taken: names.Tree, file: Text = unnamed, unnamed_line: Int? = none }
+
+fn Naming.new(starter_names: [Text]) -> Naming {
+  var taken = names.Tree.new()
+
+  // No snippet is at fault if the starter's files clash with each other.
+  for name in starter_names { _ = taken.add(name) }
+  Naming { taken }
+}
+
+const name_key = "file="
+
+// Returns the file of the next snippet, given what follows its opening fence.
+fn Naming.next_file(edit self, info: Str, line_number: Int) -> Text {
+  given = info.words().filter_map(word => word.strip_prefix(name_key))
+  name = given.first() else {
+    if @file == unnamed and @unnamed_line is none { @unnamed_line = line_number }
+    return @file
+  }
+
+  if @unnamed_line is some(first) { fail Unreadable { flaw: :missing_name, line_number: first } }
+  if given.size > 1 { fail Unreadable { flaw: :two_names, line_number } }
+  if not names.is_valid(name) { fail Unreadable { flaw: :bad_name, line_number } }
+  if not @taken.add(name) { fail Unreadable { flaw: :clashing_name, line_number } }
+  @file = name
+  name
+}
+
+fn without_name(info: Str) -> Text {
+  if not info.words().any(word => word.starts_with(name_key)) { return info }
+  info.words().filter(word => not word.starts_with(name_key)).join(" ")
 }
 
 // Returns the index after the first line, from `start` on, that leaves no span open. In indented
@@ -170,7 +220,9 @@ fn info_after(line: Str, bar: Str) -> Text? {
 
 // Returns none if the block isn't a snippet, and "" if it's one that names no language.
 fn snippet_language(info: Str) -> Text? {
-  rest = try info.lower_ascii().strip_prefix("diff").map(tail => copy tail)
+  if not info.lower_ascii().starts_with("diff") { return none }
+
+  rest = without_name(info)["diff".size..].lower_ascii()
   separator = rest.get(0) else return ""
   if separator != '-' and not separator.is_space() { return none }
 
