@@ -1,15 +1,41 @@
 // Writes a checkpoint, and recognizes one that an earlier run wrote.
-import ./snippets { Line }
+import ./lessons { File }
+import ./names { unnamed }
+import ./snippets { Program }
 import ./wording
 
 const before_number = "**Checkpoint "
 const empty_ending = ".** Your program should now be empty."
 const whole_ending = ".** Your whole program should now look like this:"
 
-pub fn markdown(number: Int, program: [Line], language: Str) -> Text {
-  if program.is_empty() { return "{before_number}{number}{empty_ending}" }
+// The files that a step's checkpoint shows.
+pub fn named_by(number: Int, files: [File]) -> List<File> {
+  files.filter(file => file.first_step <= number)
+}
 
-  "{before_number}{number}{whole_ending}\n\n{wording.code_block(program, language)}"
+pub fn markdown(number: Int, program: Program, files: [File], starter_names: Set<Text>) -> Text {
+  if files is [only] and only.name == unnamed and program.lines(unnamed).is_empty() {
+    return "{before_number}{number}{empty_ending}"
+  }
+
+  named = named_by(number, files)
+  var text = "{before_number}{number}{whole_ending}"
+  for file in named {
+    lines = program.lines(file.name)
+    text.add("\n\n")
+    if lines.is_empty() {
+      text.add("`{file.name}` is empty.")
+    } else {
+      if file.name != unnamed { text.add("`{file.name}`:\n\n") }
+      text.add(wording.code_block(lines, file.language))
+    }
+  }
+
+  if named.count(file => starter_names.has(file.name)) < starter_names.size {
+    text.add("\n\nLeave the other starter files as they are.")
+  }
+
+  text
 }
 
 const digits = ascii_set("0123456789")

@@ -4,15 +4,17 @@ import ./placing { Pattern }
 import ./snippets { Line, Origin }
 import ./wording { describe_indent, indent_of, quote }
 
-pub fn explain(stop: Stop) -> Text {
+pub fn explain(stop: Stop) -> Text { wording.in_file(stop.file) + explain_reason(stop) }
+
+fn explain_reason(stop: Stop) -> Text {
   match stop.reason {
     :unmarked(line) => {
       "There's no mark on {shown(line)}. Begin it with `+`, `-` or a space, or write `...` alone."
     }
-    :mismatch(:no_place(pattern)) => explain_no_place(stop.program, pattern)
+    :mismatch(:no_place(pattern)) => explain_no_place(stop.lines, pattern)
     :mismatch(:two_places(pattern, first, second)) => explain_two_places(pattern, first, second)
     :mismatch(:removes_other_line(line, at)) => {
-      "The line to remove isn't there. {difference(stop.program, line, at)}"
+      "The line to remove isn't there. {difference(stop.lines, line, at)}"
     }
   }
 }

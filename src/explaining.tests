@@ -1,10 +1,10 @@
-import ./helpers { program_of }
+import ./helpers { starter_of }
 import ./lessons
 
 // The snippet's first line is line 2 of the lesson.
 fn why(starter: Str, snippet: Str) -> Text {
   steps = lessons.parse("```diff\n{snippet}\n```").steps
-  :stopped(stop) = following.follow(program_of(starter), steps)[0] else return "it applies"
+  :stopped(stop) = following.follow(starter_of(starter), steps)[0] else return "it applies"
   explain(stop)
 }
 

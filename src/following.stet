@@ -2,18 +2,18 @@
 import ./applying { Change, Mismatch, fits, lines_after, lines_before, texts, turns_into }
 import ./hints { Hint, hint_for, obeyed }
 import ./lessons { Snippet, Step }
-import ./snippets { Line, Part, UnmarkedLine, is_read_as, is_unmarked, shows_added }
+import ./snippets { Line, Part, Program, UnmarkedLine, is_read_as, is_unmarked, shows_added }
 
 pub type Reason = unmarked(Line) | mismatch(Mismatch)
 
-// A step's snippet that doesn't apply, with the program that it was tried on, and a hint for each
-// of the step's snippets before it.
-pub data Stop { snippet: Size, reason: Reason, program: List<Line>, hints: List<Hint> }
+// A step's snippet that doesn't apply, with the file that it was tried on, and a hint for each of
+// the step's snippets before it.
+pub data Stop { snippet: Size, reason: Reason, file: Text, lines: List<Line>, hints: List<Hint> }
 
-pub type Outcome = verified(checkpoint: List<Line>, hints: List<Hint>) | stopped(Stop) | unverified
+pub type Outcome = verified(checkpoint: Program, hints: List<Hint>) | stopped(Stop) | unverified
 
-spec fn step_shows(step: Step, line: Line) -> Bool {
-  any snippet in step.snippets { shows_added(snippet.lines, line) }
+spec fn step_shows(step: Step, file: Text, line: Line) -> Bool {
+  any snippet in step.snippets { snippet.file == file and shows_added(snippet.lines, line) }
 }
 
 spec fn gives(before: [Line], snippet: Snippet, after: [Line]) -> Bool {
@@ -23,14 +23,24 @@ spec fn gives(before: [Line], snippet: Snippet, after: [Line]) -> Bool {
 }
 
 // Whether applying each of these snippets in turn, at its one place, ends with exactly `after`, and
-// each has a hint that takes the pupil to the same program as the snippet does.
-spec fn leads_to(before: [Line], shown: [Snippet], hints: [Hint], after: [Line]) -> Bool {
+// each has a hint that takes the pupil to the same lines as the snippet does. A snippet for another
+// file leaves this one as it was.
+spec fn leads_to(
+  file: Text,
+  before: [Line],
+  shown: [Snippet],
+  hints: [Hint],
+  after: [Line],
+) -> Bool {
   snippet = shown.last() else return hints.is_empty() and after == before
   hint = hints.last() else return false
   any middle: List<Line> {
-    leads_to(before, shown[..shown.size - 1], hints[..hints.size - 1], middle)
-      and gives(middle, snippet, after)
-      and obeyed(texts(middle), hint.edits) == texts(after)
+    leads_to(file, before, shown[..shown.size - 1], hints[..hints.size - 1], middle)
+      and if snippet.file == file {
+        gives(middle, snippet, after) and obeyed(texts(middle), hint.edits) == texts(after)
+      } else {
+        after == middle
+      }
   }
 }
 
@@ -41,14 +51,18 @@ spec fn is_mismatch(program: [Line], snippet: Snippet) -> Bool {
 }
 
 // A checkpoint is the whole program after all of its step's snippets. A step stops only at a
-// snippet that doesn't fit the program that those before it built.
-spec fn is_outcome_of(before: [Line], step: Step, outcome: Outcome) -> Bool {
+// snippet that doesn't fit the file that those before it built.
+spec fn is_outcome_of(before: Program, step: Step, outcome: Outcome) -> Bool {
   match outcome {
-    :verified(checkpoint, hints) => leads_to(before, step.snippets, hints, checkpoint)
+    :verified(checkpoint, hints) => every file: Text {
+      leads_to(file, before.lines(file), step.snippets, hints, checkpoint.lines(file))
+    }
     :stopped(stop) => {
-      stop.snippet < step.snippets.size
-        and leads_to(before, step.snippets[..stop.snippet], stop.hints, stop.program)
-        and is_mismatch(stop.program, step.snippets[stop.snippet])
+      snippet = step.snippets.get(stop.snippet) else return false
+      earlier = step.snippets[..stop.snippet]
+      stop.file == snippet.file
+        and leads_to(stop.file, before.lines(stop.file), earlier, stop.hints, stop.lines)
+        and is_mismatch(stop.lines, snippet)
     }
     :unverified => false
   }
@@ -64,11 +78,11 @@ pub spec fn has_all_hints(step: Step, outcome: Outcome) -> Bool {
 }
 
 // Returns an outcome for each step.
-pub fn follow(starter: [Line], steps: [Step]) -> List<Outcome> {
+pub fn follow(starter: Program, steps: [Step]) -> List<Outcome> {
   claim result.size == steps.size
   claim every i, step in steps { has_all_hints(step, result[i]) }
 
-  // The first step starts from the starter file, and each other from the checkpoint before it.
+  // The first step starts from the starter, and each other from the checkpoint before it.
   claim if not steps.is_empty() { is_outcome_of(starter, steps[0], result[0]) }
   claim every i in 1..steps.size {
     if result[i - 1] is :verified(before, _) { is_outcome_of(before, steps[i], result[i]) }
@@ -79,11 +93,15 @@ pub fn follow(starter: [Line], steps: [Step]) -> List<Outcome> {
     (result[i] is :unverified) == any earlier in 0..i { result[earlier] is :stopped(_) }
   }
 
-  // Every line in a checkpoint came in the starter file, or had been shown by then.
+  // Every line in a checkpoint came in the starter's file of that name, or had been shown for that
+  // file by then.
   claim every i in 0..steps.size {
     if result[i] is :verified(checkpoint, _) {
-      every line in checkpoint {
-        starter.has(line) or any shown in 0..=i { step_shows(steps[shown], line) }
+      every file: Text {
+        every line in checkpoint.lines(file) {
+          starter.lines(file).has(line)
+            or any shown in 0..=i { step_shows(steps[shown], file, line) }
+        }
       }
     }
   }
@@ -102,24 +120,31 @@ pub fn follow(starter: [Line], steps: [Step]) -> List<Outcome> {
   outcomes
 }
 
-fn follow_step(before: [Line], step: Step) -> Outcome {
+fn follow_step(before: Program, step: Step) -> Outcome {
   claim result is not :unverified
   claim is_outcome_of(before, step, result)
   claim has_all_hints(step, result)
   claim if result is :verified(checkpoint, _) {
-    every line in checkpoint { before.has(line) or step_shows(step, line) }
+    every file: Text {
+      every line in checkpoint.lines(file) {
+        before.lines(file).has(line) or step_shows(step, file, line)
+      }
+    }
   }
 
   var program = copy before, hints = List<Hint>()
   for index, snippet in step.snippets {
-    invariant leads_to(before, step.snippets[..index], hints, program)
+    invariant every file: Text {
+      leads_to(file, before.lines(file), step.snippets[..index], hints, program.lines(file))
+    }
 
-    change = change_for(program, snippet) catch reason {
-      return :stopped(Stop { snippet: index, reason, program, hints })
+    lines = program.lines(snippet.file)
+    change = change_for(lines, snippet) catch reason {
+      return :stopped(Stop { snippet: index, reason, file: snippet.file, lines, hints })
     }
 
     hints.push(hint_for(change))
-    program = change.program_after()
+    program.files[snippet.file] = change.program_after()
   }
 
   :verified(program, hints)

@@ -1,4 +1,5 @@
-import ./helpers { program_of }
+import ./helpers { starter_of }
+import ./names { unnamed }
 
 // Follows a lesson that has these snippets in each step, and sums up the outcomes.
 fn outcomes(starter: Str, steps: List<List<Text>>) -> List<Text> {
@@ -8,12 +9,12 @@ fn outcomes(starter: Str, steps: List<List<Text>>) -> List<Text> {
     for snippet in step { text.add("```diff\n{snippet}\n```\n") }
   }
 
-  follow(program_of(starter), lessons.parse(text).steps).map(summary)
+  follow(starter_of(starter), lessons.parse(text).steps).map(summary)
 }
 
 fn summary(outcome: Outcome) -> Text {
   match outcome {
-    :verified(checkpoint, _) => checkpoint.map(line => line.text).join(",")
+    :verified(checkpoint, _) => checkpoint.lines(unnamed).map(line => line.text).join(",")
     :stopped(stop) => "stopped at {stop.snippet}"
     :unverified => "unverified"
   }

@@ -1,8 +1,16 @@
 // Short ways to write programs and snippets in tests, and to ask where a lesson is refused.
 import ./lessons
-import ./snippets { Line, Part }
+import ./names { unnamed }
+import ./snippets { Line, Part, Program }
 
 pub fn program_of(text: Str) -> List<Line> { snippets.starter_lines(text) }
+
+// The starter for a lesson with no names.
+pub fn starter_of(text: Str) -> Program {
+  var starter = Program {}
+  starter.files[unnamed] = program_of(text)
+  starter
+}
 
 pub fn snippet_lines(text: Str) -> List<Line> {
   lines = text.lines()

@@ -111,14 +111,18 @@ fn edit_for(lines: [MarkedLine], start: Int, end: Int, line_number: Int) -> Edit
   next
 }
 
-pub fn Hint.markdown(self) -> Text {
+pub fn Hint.markdown(self, file: Str) -> Text {
   claim "> **Where:**".bytes.is_prefix_of(result.bytes)
 
+  "> **Where:** {wording.in_file(file)}{@instructions()}"
+}
+
+fn Hint.instructions(self) -> Text {
   match @edits {
-    [] => "> **Where:** There's nothing to change here."
-    [only] => "> **Where:** {only.instruction()}"
+    [] => "There's nothing to change here."
+    [only] => only.instruction()
     else => {
-      var text = "> **Where:** Make these changes in order.\n>"
+      var text = "Make these changes in order.\n>"
       for index, next in @edits { text.add("\n> {index + 1}. {next.instruction()}") }
       text
     }

@@ -1,9 +1,10 @@
 import ./helpers { parts_of, program_of }
+import ./names { unnamed }
 import ./pupil
 
 fn hint(program: Str, snippet: Str) -> Text {
   change = applying.apply(program_of(program), parts_of(snippet))
-  hint_for(change).markdown().trim_prefix("> **Where:** ")
+  hint_for(change).markdown(unnamed).trim_prefix("> **Where:** ")
 }
 
 test "added lines are placed by the line above them" {

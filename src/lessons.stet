@@ -24,6 +24,25 @@ pub data Step { title: Text?, snippets: List<Snippet> = [], start: Int, body: In
 // Every step has a snippet. The sections that have none are only in `lines`.
 pub data Lesson { lines: List<Text>, steps: List<Step> }
 
+pub fn Lesson.has_names(self) -> Bool { @steps.any(step => step.snippets[0].file != unnamed) }
+
+// A file that snippets change. `first_step` is the number, from 1, of the first step that does.
+pub data File { name: Text, language: Text, first_step: Int }
+
+// Lists the files in the order first named. Each has the first language that its snippets give.
+pub fn Lesson.files(self) -> List<File> {
+  var files = Map<Text, File>()
+  for index, step in @steps {
+    for snippet in step.snippets {
+      name = snippet.file
+      edit file = files.get_or_insert(name, File { name, language: "", first_step: index + 1 })
+      if file.language.is_empty() { file.language = snippet.language }
+    }
+  }
+
+  files.values()
+}
+
 pub table Flaw   | message: Str {
   open_block     | "this code block is never closed"
   open_comment   | "this comment is never closed"

@@ -6,8 +6,9 @@ import io
 import ./explaining
 import ./following { Outcome }
 import ./lessons { Lesson }
+import ./names { unnamed }
 import ./printing
-import ./snippets { Line }
+import ./snippets { Program }
 import ./wording
 
 // Follows the code changes in a Markdown lesson, and prints it with hints and checkpoints.
@@ -53,8 +54,13 @@ fn read_lesson(file: cli.File) -> Lesson {
   lesson
 }
 
-fn read_starter(file: cli.File?) -> List<Line> {
-  if file is some(named) { snippets.starter_lines(read_text(named)) } else { [] }
+fn read_starter(file: cli.File?) -> Program {
+  var program = Program {}
+  if file is some(given) {
+    program.files[unnamed] = snippets.starter_lines(read_text(given))
+  }
+
+  program
 }
 
 fn print(text: Str) {
@@ -87,7 +93,7 @@ fn print_checkpoint(file: cli.File, lesson: Lesson, outcomes: [Outcome], number:
   }
 
   if outcomes[number - 1] is :verified(program, _) {
-    print(wording.file_text(program))
+    print(wording.file_text(program.lines(unnamed)))
   } else {
     fail_at_mismatch(file, lesson, outcomes)
   }
@@ -100,7 +106,7 @@ fn run(options: Options) {
     return print_checkpoint(options.lesson, lesson, outcomes, number)
   }
 
-  print(printing.annotate(lesson, outcomes))
+  print(printing.annotate(lesson, outcomes, Set()))
   fail_at_mismatch(options.lesson, lesson, outcomes)
 }
 

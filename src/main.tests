@@ -291,3 +291,113 @@ test "a reader that goes away ends the tool with 141" with scenarios {
     expect process.wait_for_exit(1m) == 141
   })
 }
+
+test "each hint names its file, and a checkpoint has every file named so far" with scenarios {
+  lesson = """
+    ## Page
+
+    ```diff html file=index.html
+    +<h1>Cats</h1>
+    ```
+
+    ## Style
+
+    ```diff file=css/style.css
+    +h1 \{
+    +}
+    ```
+
+    ## Color
+
+    ```diff css
+     h1 \{
+    +  color: red;
+     }
+    ```
+
+    ```diff file=index.html
+     <h1>Cats</h1>
+    +<p>Meow</p>
+    ```
+
+    """
+
+  stdout = """
+    ## Page
+
+    ```diff html file=index.html
+    +<h1>Cats</h1>
+    ```
+
+    > **Where:** In `index.html`: Add 1 new line to your empty file.
+
+    **Checkpoint 1.** Your whole program should now look like this:
+
+    `index.html`:
+
+    ```html
+    <h1>Cats</h1>
+    ```
+
+    ## Style
+
+    ```diff file=css/style.css
+    +h1 \{
+    +}
+    ```
+
+    > **Where:** In `css/style.css`: Add 2 new lines to your empty file.
+
+    **Checkpoint 2.** Your whole program should now look like this:
+
+    `index.html`:
+
+    ```html
+    <h1>Cats</h1>
+    ```
+
+    `css/style.css`:
+
+    ```css
+    h1 \{
+    }
+    ```
+
+    ## Color
+
+    ```diff css
+     h1 \{
+    +  color: red;
+     }
+    ```
+
+    > **Where:** In `css/style.css`: Add 1 new line below line 1 (`h1 \{`). It starts with 2 spaces.
+
+    ```diff file=index.html
+     <h1>Cats</h1>
+    +<p>Meow</p>
+    ```
+
+    > **Where:** In `index.html`: Add 1 new line at the very end, below line 1 (`<h1>Cats</h1>`).
+
+    **Checkpoint 3.** Your whole program should now look like this:
+
+    `index.html`:
+
+    ```html
+    <h1>Cats</h1>
+    <p>Meow</p>
+    ```
+
+    `css/style.css`:
+
+    ```css
+    h1 \{
+      color: red;
+    }
+    ```
+
+    """
+
+  with_files(lesson, "", () => { expect run_command("lesson.md") == CommandResult { stdout } })
+}

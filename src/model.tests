@@ -1,11 +1,11 @@
 // Compares the printed lesson with a slow model of the rules, which uses none of the program's code
 // and tries every place. Lessons are built from a few lines, so that they often repeat.
 import ./following
-import ./helpers { refused_line }
+import ./helpers { refused_line, starter_of }
 import ./lessons
+import ./names { unnamed }
 import ./printing
 import ./pupil { obey }
-import ./snippets
 
 table Code | text: Str {
   call     | "go()"
@@ -213,8 +213,8 @@ fn write_lesson(starter: [Text], drafts: [Draft], is_careful: Bool) -> Example {
 
 fn printed(lesson_text: Str, starter: [Text]) -> Text {
   lesson = lessons.parse(lesson_text)
-  program = snippets.starter_lines(starter.map(line => "{line}\n").join(""))
-  printing.annotate(lesson, following.follow(program, lesson.steps))
+  program = starter_of(starter.map(line => "{line}\n").join(""))
+  printing.annotate(lesson, following.follow(program, lesson.steps), Set())
 }
 
 // Cuts each note down to its label, and also returns the whole hints, without their margins.
@@ -271,11 +271,11 @@ test "the printed lesson agrees with the model, and its hints lead to the same p
 test "every short snippet applies to every short program just as in the model" {
   snippet_lines: List<Text> = [" a", " b", "-a", "-b", "+c", "..."]
   for starter in sequences(["a", "b"], 4) {
-    program = snippets.starter_lines(starter.join("\n"))
+    program = starter_of(starter.join("\n"))
     for shown in sequences(snippet_lines, 4) {
       outcomes = following.follow(program, lessons.parse(fenced(shown)).steps)
       found: List<Text>? = if outcomes[0] is :verified(checkpoint, _) {
-        checkpoint.map(line => line.text)
+        checkpoint.lines(unnamed).map(line => line.text)
       } else {
         none
       }

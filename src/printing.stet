@@ -3,7 +3,7 @@ import ./checkpoints
 import ./explaining
 import ./following { Outcome, has_all_hints }
 import ./hints { Hint }
-import ./lessons { Lesson, Snippet, Step }
+import ./lessons { File, Lesson, Snippet, Step }
 
 // Markdown that goes after the lesson's first `at` lines.
 data Note { at: Int, text: Text, margin: Text = "" }
@@ -28,31 +28,26 @@ spec fn is_fully_noted(step: Step, notes: [Note]) -> Bool {
   }
 }
 
-pub fn annotate(lesson: Lesson, outcomes: [Outcome]) -> Text {
+pub fn annotate(lesson: Lesson, outcomes: [Outcome], starter_names: Set<Text>) -> Text {
   require outcomes.size == lesson.steps.size
   proved require every i, step in lesson.steps { has_all_hints(step, outcomes[i]) }
 
-  language = language_of(lesson)
+  files = lesson.files()
   var notes = List<Note>()
   for index, step in lesson.steps {
-    notes.append(notes_for(step, index + 1, outcomes[index], language))
+    notes.append(notes_for(step, index + 1, outcomes[index], files, starter_names))
   }
 
   weave(lesson, notes)
 }
 
-// A lesson builds one file, so the first snippet that names a language speaks for them all.
-fn language_of(lesson: Lesson) -> Text {
-  for step in lesson.steps {
-    for snippet in step.snippets {
-      if not snippet.language.is_empty() { return snippet.language }
-    }
-  }
-
-  ""
-}
-
-fn notes_for(step: Step, number: Int, outcome: Outcome, language: Str) -> List<Note> {
+fn notes_for(
+  step: Step,
+  number: Int,
+  outcome: Outcome,
+  files: [File],
+  starter_names: Set<Text>,
+) -> List<Note> {
   claim if has_all_hints(step, outcome) { is_fully_noted(step, result) }
 
   // What wasn't checked is marked as unverified.
@@ -65,7 +60,7 @@ fn notes_for(step: Step, number: Int, outcome: Outcome, language: Str) -> List<N
 
   match outcome {
     :verified(program, hints) => {
-      text = checkpoints.markdown(number, program, language)
+      text = checkpoints.markdown(number, program, files, starter_names)
       hint_notes(step, hints) + [Note { at: step.end, text }]
     }
     :stopped(stop) => {
@@ -82,7 +77,10 @@ fn hint_notes(step: Step, hints: [Hint]) -> List<Note> {
     if i < hints.size { has_note(result, snippet.end, "> **Where:**") }
   }
 
-  List.filled_by(hints.size, index => below(step.snippets[index], hints[index].markdown()))
+  List.filled_by(hints.size, index => {
+    snippet = step.snippets[index]
+    below(snippet, hints[index].markdown(snippet.file))
+  })
 }
 
 fn below(snippet: Snippet, text: Str) -> Note {

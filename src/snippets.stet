@@ -5,6 +5,13 @@ pub type Origin = starter(Int) | lesson(Int)
 
 pub data Line { text: Text, origin: Origin }
 
+// The lines of a program's files, by name. A file that isn't there is empty.
+pub data Program { files: Map<Text, List<Line>> = Map() }
+
+pub fn Program.lines(self, file: Str) -> [Line] {
+  if @files.get(file) is some(lines) { lines } else { [] }
+}
+
 pub fn starter_lines(text: Str) -> List<Line> {
   claim result.size == text.lines().size
     and every at, line in result { line.text == text.lines()[at] }

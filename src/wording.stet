@@ -1,4 +1,5 @@
 // Writes code as Markdown, so that nothing in it can be taken for formatting.
+import ./names { unnamed }
 import ./snippets { Line }
 
 pub fn code_block(program: [Line], language: Str) -> Text {
@@ -8,6 +9,11 @@ pub fn code_block(program: [Line], language: Str) -> Text {
 }
 
 pub fn file_text(program: [Line]) -> Text { program.map(line => "{line.text}\n").join("") }
+
+// Begins a hint or an explanation.
+pub fn in_file(name: Str) -> Text {
+  if name == unnamed { "" } else { "In `{name}`: " }
+}
 
 // Names a line in a sentence. Markdown wouldn't show its indentation, so that's left off.
 pub fn quote(line: Str) -> Text {
