@@ -1,9 +1,10 @@
-// addup LESSON [--starter FILE] [--checkpoint N]
+// addup LESSON [--starter PATH] [--checkpoint N]
 //
-// Reads the files and prints the result. No other module uses a port.
+// Reads the files and prints the result. Only this module and `folders` use ports.
 import cli
 import io
 import ./explaining
+import ./folders
 import ./following { Outcome }
 import ./lessons { Lesson }
 import ./names { unnamed }
@@ -14,12 +15,12 @@ import ./wording
 // Follows the code changes in a Markdown lesson, and prints it with hints and checkpoints.
 data Options {
   lesson: cli.File,
-  starter: cli.File?,  // the program that the pupil begins with, if there is one
+  starter: cli.File?,  // the file that the pupil begins with, or the folder if snippets name files
   checkpoint: Int?,    // print only this checkpoint, as a file that can be run
 }
 
 Options is cli.Cli {
-  lesson as "LESSON", starter as "-s --starter FILE", checkpoint as "-c --checkpoint N"
+  lesson as "LESSON", starter as "-s --starter PATH", checkpoint as "-c --checkpoint N"
 }
 
 table Trouble | exit_code: u8 {
@@ -30,18 +31,20 @@ table Trouble | exit_code: u8 {
 
 data Failure { trouble: Trouble, message: Text }
 
-fn read_text(file: cli.File) -> Text {
-  text = io.read_text(file.path()) catch e {
-    fail Failure { trouble: :bad_input, message: e.unquoted() }
-  }
-
-  // Some editors begin a file with a byte-order mark, which isn't part of its first line.
-  text.trim_prefix("\u{feff}")
+fn unusable(error: io.Error) -> Failure {
+  Failure { trouble: :bad_input, message: error.unquoted() }
 }
 
-fn read_lesson(file: cli.File) -> Lesson {
+// Some editors begin a file with a byte-order mark, which isn't part of its first line.
+fn without_mark(text: Str) -> Text { text.trim_prefix("\u{feff}") }
+
+fn read_text(file: cli.File) -> Text {
+  without_mark(io.read_text(file.path())) catch e { fail unusable(e) }
+}
+
+fn read_lesson(file: cli.File, starter_names: [Text]) -> Lesson {
   text = read_text(file)
-  lesson = lessons.parse(text) catch e {
+  lesson = lessons.parse(text, starter_names) catch e {
     fail Failure { trouble: :bad_input, message: "{file.text()}:{e.line_number}: {e.flaw.message}" }
   }
 
@@ -54,10 +57,37 @@ fn read_lesson(file: cli.File) -> Lesson {
   lesson
 }
 
-fn read_starter(file: cli.File?) -> Program {
+// Returns no names unless the starter is a folder.
+fn list_starter(starter: cli.File?) -> Set<Text> {
+  given = starter else return Set()
+  stat = io.stat(given.path()) catch e { fail unusable(e) }
+  if stat?.kind != :folder { return Set() }
+
+  Set.of(folders.list_files(io.Folder.open_to_read(given.path()))) catch e {
+    match e {
+      io.Error(error) => fail unusable(error)
+      folders.NotPlain(odd) => {
+        message = "{odd.path}: a starter can only have plain files and folders"
+        fail Failure { trouble: :bad_input, message }
+      }
+    }
+  }
+}
+
+// Reads just the files that the lesson changes, since the others needn't be text.
+fn read_starter(starter: cli.File?, starter_names: Set<Text>, lesson: Lesson) -> Program {
   var program = Program {}
-  if file is some(given) {
+  given = starter else return program
+  if not lesson.has_names() {
     program.files[unnamed] = snippets.starter_lines(read_text(given))
+    return program
+  }
+
+  folder = io.Folder.open_to_read(given.path()) catch e { fail unusable(e) }
+  for file in lesson.files() {
+    if not starter_names.has(file.name) { continue }
+    text = folder.read_text(file.name) catch e { fail unusable(e) }
+    program.files[file.name] = snippets.starter_lines(without_mark(text))
   }
 
   program
@@ -100,13 +130,14 @@ fn print_checkpoint(file: cli.File, lesson: Lesson, outcomes: [Outcome], number:
 }
 
 fn run(options: Options) {
-  lesson = read_lesson(options.lesson)
-  outcomes = following.follow(read_starter(options.starter), lesson.steps)
+  starter_names = list_starter(options.starter)
+  lesson = read_lesson(options.lesson, starter_names.keys())
+  outcomes = following.follow(read_starter(options.starter, starter_names, lesson), lesson.steps)
   if options.checkpoint is some(number) {
     return print_checkpoint(options.lesson, lesson, outcomes, number)
   }
 
-  print(printing.annotate(lesson, outcomes, Set()))
+  print(printing.annotate(lesson, outcomes, starter_names))
   fail_at_mismatch(options.lesson, lesson, outcomes)
 }
 

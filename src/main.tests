@@ -1,5 +1,6 @@
 // These tests run the real main on a simulated machine.
-import server/scenarios { CommandResult, run_command, start_command, write_file }
+import file_details
+import server/scenarios { CommandResult, main_host, run_command, start_command, write_file }
 
 fn with_files(lesson: Str, starter: Str, scene: fn()) {
   scenarios.run(
@@ -400,4 +401,160 @@ test "each hint names its file, and a checkpoint has every file named so far" wi
     """
 
   with_files(lesson, "", () => { expect run_command("lesson.md") == CommandResult { stdout } })
+}
+
+const game = """
+  ## Jump
+
+  ```diff js file=game.js
+   start();
+  +jump();
+  ```
+
+  ## Sound
+
+  ```diff js file=menu.js
+  +menu();
+  ```
+
+  ```diff js file=sound.js
+   jump();
+  +beep();
+  ```
+
+  ```diff js file=game.js
+   jump();
+  +land();
+  ```
+
+  ## Score
+
+  ```diff js
+   start();
+  +score();
+  ```
+
+  """
+
+const printed_game = """
+  ## Jump
+
+  ```diff js file=game.js
+   start();
+  +jump();
+  ```
+
+  > **Where:** In `game.js`: Add 1 new line at the very end, below line 1 (`start();`).
+
+  **Checkpoint 1.** Your whole program should now look like this:
+
+  `game.js`:
+
+  ```js
+  start();
+  jump();
+  ```
+
+  Leave the other starter files as they are.
+
+  ## Sound
+
+  ```diff js file=menu.js
+  +menu();
+  ```
+
+  > **Where:** In `menu.js`: Add 1 new line to your empty file.
+
+  ```diff js file=sound.js
+   jump();
+  +beep();
+  ```
+
+  > **Mismatch:** In `sound.js`: This snippet shows existing code, but the program is empty. Is the starter file missing?
+
+  ```diff js file=game.js
+   jump();
+  +land();
+  ```
+
+  > **Unverified:** an earlier snippet has a mismatch, so this one wasn't checked.
+
+  ## Score
+
+  > **Unverified:** an earlier step has a mismatch, so this one wasn't checked.
+
+  ```diff js
+   start();
+  +score();
+  ```
+
+  """
+
+const game_mismatch = "addup: lesson.md:14: mismatch in \"Sound\"\n"
+  + "In `sound.js`: This snippet shows existing code, but the program is empty. "
+  + "Is the starter file missing?\n1 later step is unverified.\n"
+
+fn with_folder(lesson: Str, scene: fn()) {
+  with_files(lesson, "", () => {
+    write_file("start/game.js", "start();\n")
+    write_file("start/art/cat.txt", "=^.^=\n")
+    write_file("start/.notes", "private\n")
+    scene()
+  })
+}
+
+test "a mismatch in one file leaves every file unverified" with scenarios {
+  with_folder(game, () => {
+    expect run_command("lesson.md --starter start")
+      == CommandResult { exit_code: 1, stdout: printed_game, stderr: game_mismatch }
+  })
+}
+
+test "a starter is a folder just when the lesson has names" with scenarios {
+  with_folder(game, () => {
+    write_file("plain.md", adds_a)
+    expect run_command("plain.md -s start") == refusal("start: it's a folder")
+    expect run_command("lesson.md -s start.py") == refusal("start.py: it isn't a folder")
+    expect run_command("lesson.md -s gone") == refusal("gone: no such file or folder")
+  })
+}
+
+test "a name that clashes with a starter's file is refused" with scenarios {
+  name = each("Style.css", "art", "Game.js/a")
+  with_folder("## One\n\n```diff css file={name}\n+p \{}\n```\n", () => {
+    write_file("start/style.css", "h1 \{}\n")
+    expect run_command("lesson.md --starter start")
+      == refusal("lesson.md:3: {lessons.Flaw.clashing_name.message}")
+  })
+}
+
+const picture: [u8] = [0x89, 'P', 'N', 'G', '\r', '\n', 0, 0xff]
+
+test "only the starter's files that snippets name have to be text" with scenarios {
+  with_folder(game, () => {
+    write_file("start/art/cat.png", picture)
+    write_file("start/game.js", "\u{feff}start();\r\n")
+    expect run_command("lesson.md -s start").stdout == printed_game
+    write_file("start/menu.js", picture)
+    expect run_command("lesson.md -s start") == refusal("start/menu.js: it isn't UTF-8 text")
+  })
+}
+
+fn make_link(target: Path, at: Path) {
+  main_host().run_function(() => file_details.make_symlink(target, at) catch e { panic("{e}") })
+}
+
+test "a link in the starter is refused, unless it's hidden" with scenarios {
+  with_folder(game, () => {
+    write_file("start/art/.old/cat.txt", "")
+    make_link("cat.txt", "start/art/.old/link")
+    make_link("cat.txt", "start/art/.link")
+    make_link("start", "linked")
+    expect run_command("lesson.md -s linked").stdout == printed_game
+
+    targets: List<Path> = ["cat.txt", ".old", "gone"]
+    make_link(targets[each(0..3)], "start/art/link")
+    expect run_command("lesson.md -s start")
+      == refusal("start/art/link: a starter can only have plain files and folders")
+  })
 }
