@@ -1,8 +1,9 @@
-// addup LESSON [--starter PATH] [--checkpoint N]
+// addup LESSON [--starter PATH] [--checkpoint N [--file NAME]]
 //
 // Reads the files and prints the result. Only this module and `folders` use ports.
 import cli
 import io
+import ./checkpoints
 import ./explaining
 import ./folders
 import ./following { Outcome }
@@ -17,10 +18,14 @@ data Options {
   lesson: cli.File,
   starter: cli.File?,  // the file that the pupil begins with, or the folder if snippets name files
   checkpoint: Int?,    // print only this checkpoint, as a file that can be run
-}
+  file: Text?,         // which of that checkpoint's files to print, if snippets name files
+} where file is none or checkpoint is not none, "--file needs --checkpoint"
 
 Options is cli.Cli {
-  lesson as "LESSON", starter as "-s --starter PATH", checkpoint as "-c --checkpoint N"
+  lesson as "LESSON",
+  starter as "-s --starter PATH",
+  checkpoint as "-c --checkpoint N",
+  file as "--file NAME"
 }
 
 table Trouble | exit_code: u8 {
@@ -116,14 +121,31 @@ fn fail_at_mismatch(file: cli.File, lesson: Lesson, outcomes: [Outcome]) {
   }
 }
 
-fn print_checkpoint(file: cli.File, lesson: Lesson, outcomes: [Outcome], number: Int) {
+// Returns the name of the file that `--checkpoint` should print.
+fn chosen_file(options: Options, lesson: Lesson, number: Int) -> Text {
+  reason = match (options.file, lesson.has_names()) {
+    (none, false) => return unnamed
+    (none, true) => "this lesson names its files, so --checkpoint needs --file NAME"
+    (some(_), false) => "this lesson names no files, so --file can't be used"
+    (some(name), true) => {
+      if checkpoints.named_by(number, lesson.files()).any(file => file.name == name) { return name }
+      "no snippet has named `{name}` by step {number}"
+    }
+  }
+
+  fail Failure { trouble: :bad_input, message: "{options.lesson.text()}: {reason}" }
+}
+
+fn print_checkpoint(options: Options, lesson: Lesson, outcomes: [Outcome], number: Int) {
+  file = options.lesson
   if not 1 <= number <= outcomes.size {
     message = "{file.text()}: there's no checkpoint {number}, and the last is {outcomes.size}"
     fail Failure { trouble: :bad_input, message }
   }
 
+  name = chosen_file(options, lesson, number)
   if outcomes[number - 1] is :verified(program, _) {
-    print(wording.file_text(program.lines(unnamed)))
+    print(wording.file_text(program.lines(name)))
   } else {
     fail_at_mismatch(file, lesson, outcomes)
   }
@@ -134,7 +156,7 @@ fn run(options: Options) {
   lesson = read_lesson(options.lesson, starter_names.keys())
   outcomes = following.follow(read_starter(options.starter, starter_names, lesson), lesson.steps)
   if options.checkpoint is some(number) {
-    return print_checkpoint(options.lesson, lesson, outcomes, number)
+    return print_checkpoint(options, lesson, outcomes, number)
   }
 
   print(printing.annotate(lesson, outcomes, starter_names))

@@ -558,3 +558,63 @@ test "a link in the starter is refused, unless it's hidden" with scenarios {
       == refusal("start/art/link: a starter can only have plain files and folders")
   })
 }
+
+const pets = """
+  ## Pets
+
+  ```diff python file=cat.py
+  +import turtle
+  +meow()
+  ```
+
+  ```diff python file=Dog.py
+  +import turtle
+  +woof()
+  ```
+
+  ## Wag
+
+  ```diff
+   import turtle
+  +wag()
+  ```
+
+  ## Broken
+
+  ```diff file=cat.py
+   woof()
+  +run()
+  ```
+
+  """
+
+test "one file of a checkpoint can be printed, if it's verified" with scenarios {
+  with_files(pets, "", () => {
+    expect run_command("lesson.md --checkpoint 2 --file Dog.py")
+      == CommandResult { stdout: "import turtle\nwag()\nwoof()\n" }
+    expect run_command("lesson.md -c 2 --file cat.py")
+      == CommandResult { stdout: "import turtle\nmeow()\n" }
+
+    outcome = run_command("lesson.md -c 3 --file Dog.py")
+    expect outcome.exit_code == 1 and outcome.stdout == ""
+    expect outcome.stderr.starts_with("addup: lesson.md:22: mismatch in \"Broken\"\nIn `cat.py`: ")
+  })
+}
+
+test "--file takes just a file that has been named by that step" with scenarios {
+  with_folder(game, () => {
+    for (number, name) in [(1, "menu.js"), (1, "Game.js"), (1, "art/cat.txt"), (1, ""), (2, "z")] {
+      expect run_command("lesson.md -s start -c {number} --file={name}")
+        == refusal("lesson.md: no snippet has named `{name}` by step {number}")
+    }
+
+    expect run_command("lesson.md -s start -c 1")
+      == refusal("lesson.md: this lesson names its files, so --checkpoint needs --file NAME")
+    expect run_command("lesson.md -s start --file game.js")
+      == refusal("--file needs --checkpoint (see --help)")
+
+    write_file("plain.md", adds_a)
+    expect run_command("plain.md -c 1 --file={each("program.txt", "")}")
+      == refusal("plain.md: this lesson names no files, so --file can't be used")
+  })
+}
