@@ -1,4 +1,5 @@
 // Writes a checkpoint, and recognizes one that an earlier run wrote.
+import ./folders { Contents }
 import ./lessons { File }
 import ./names { unnamed }
 import ./snippets { Program }
@@ -36,6 +37,23 @@ pub fn markdown(number: Int, program: Program, files: [File], starter_names: Set
   }
 
   text
+}
+
+// What a checkpoint's folder holds. `lone_name` is for the file of a lesson that has no names.
+pub fn folder(
+  number: Int,
+  program: Program,
+  files: [File],
+  starter: Contents,
+  lone_name: Str,
+) -> Contents {
+  var contents = copy starter
+  for file in named_by(number, files) {
+    name = if file.name == unnamed { lone_name } else { file.name }
+    contents[name] = Frozen.of(wording.file_text(program.lines(file.name)).into_bytes())
+  }
+
+  contents
 }
 
 const digits = ascii_set("0123456789")

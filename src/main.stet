@@ -1,6 +1,6 @@
-// addup LESSON [--starter PATH] [--checkpoint N [--file NAME]]
+// addup LESSON [--starter PATH] [--checkpoint N [--file NAME] | --save DIR]
 //
-// Reads the files and prints the result. Only this module and `folders` use ports.
+// Reads the files and prints and saves the result. Only this module and `folders` use ports.
 import cli
 import io
 import ./checkpoints
@@ -19,13 +19,17 @@ data Options {
   starter: cli.File?,  // the file that the pupil begins with, or the folder if snippets name files
   checkpoint: Int?,    // print only this checkpoint, as a file that can be run
   file: Text?,         // which of that checkpoint's files to print, if snippets name files
-} where file is none or checkpoint is not none, "--file needs --checkpoint"
+  save: cli.File?,     // also save each checkpoint as a folder in DIR, which has to be new
+}
+  where file is none or checkpoint is not none, "--file needs --checkpoint",
+    save is none or checkpoint is none, "--save can't be used with --checkpoint"
 
 Options is cli.Cli {
   lesson as "LESSON",
   starter as "-s --starter PATH",
   checkpoint as "-c --checkpoint N",
-  file as "--file NAME"
+  file as "--file NAME",
+  save as "--save DIR"
 }
 
 table Trouble | exit_code: u8 {
@@ -151,6 +155,66 @@ fn print_checkpoint(options: Options, lesson: Lesson, outcomes: [Outcome], numbe
   }
 }
 
+// Returns the starter folder's files, which saving in `target` mustn't add to.
+fn files_to_copy(
+  starter: cli.File,
+  starter_names: Set<Text>,
+  target: cli.File,
+) -> folders.Contents {
+  contents = folders.read_files(io.Folder.open_to_read(starter.path()), starter_names) catch e {
+    fail unusable(e)
+  }
+
+  is_inside = io.is_within(target.path(), starter.path()) catch e { fail unsaved(e.unquoted()) }
+  if is_inside {
+    fail Failure { trouble: :bad_input, message: "{target.text()}: it's inside the starter folder" }
+  }
+
+  contents
+}
+
+fn unsaved(reason: Str) -> Failure {
+  Failure { trouble: :lost_output, message: "saving failed: {reason}" }
+}
+
+fn save_checkpoints(
+  target: cli.File,
+  starter: cli.File?,
+  starter_names: Set<Text>,
+  lesson: Lesson,
+  outcomes: [Outcome],
+) {
+  var copied = folders.Contents(), lone_name = "program.txt"
+  if starter is some(given) {
+    if lesson.has_names() {
+      copied = files_to_copy(given, starter_names, target)
+    } else {
+      lone_name = folders.last_part(given.text())
+    }
+  }
+
+  parent = folders.create(target.path()) catch e {
+    if e.reason != :exists { fail unsaved(e.unquoted()) }
+    message = "{target.text()}: it already exists, and old checkpoints would pass for new"
+    fail Failure { trouble: :bad_input, message }
+  }
+
+  files = lesson.files()
+  for index, outcome in outcomes {
+    :verified(program, _) = outcome else break
+    name = "{index + 1}"
+    contents = checkpoints.folder(index + 1, program, files, copied, lone_name)
+    folders.save(parent, name, contents) catch e { fail unsaved("{parent.name_of(name)}: {e}") }
+  }
+}
+
+fn print_lesson(file: cli.File, lesson: Lesson, outcomes: [Outcome], starter_names: Set<Text>) {
+  print(printing.annotate(lesson, outcomes, starter_names))
+  fail_at_mismatch(file, lesson, outcomes)
+}
+
+fn Failure.report(self) { io.print_error("addup: {@message}") }
+
 fn run(options: Options) {
   starter_names = list_starter(options.starter)
   lesson = read_lesson(options.lesson, starter_names.keys())
@@ -159,14 +223,24 @@ fn run(options: Options) {
     return print_checkpoint(options, lesson, outcomes, number)
   }
 
-  print(printing.annotate(lesson, outcomes, starter_names))
-  fail_at_mismatch(options.lesson, lesson, outcomes)
+  // Saving comes first, since it may be refused, and a closed pipe would end the run.
+  if options.save is some(target) {
+    save_checkpoints(target, options.starter, starter_names, lesson, outcomes) catch failure {
+      if failure.trouble == :lost_output {
+        print_lesson(options.lesson, lesson, outcomes, starter_names) catch other { other.report() }
+      }
+
+      fail failure
+    }
+  }
+
+  print_lesson(options.lesson, lesson, outcomes, starter_names)
 }
 
 fn main() -> u8 {
   options = cli.read<Options>("addup") catch e { return cli.report(e) }
   run(options) catch failure {
-    io.print_error("addup: {failure.message}")
+    failure.report()
     return failure.trouble.exit_code
   }
 
