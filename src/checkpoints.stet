@@ -2,7 +2,7 @@
 import ./folders { Contents }
 import ./lessons { File }
 import ./names { unnamed }
-import ./snippets { Program }
+import ./snippets { Line, Program }
 import ./wording
 
 const before_number = "**Checkpoint "
@@ -39,6 +39,14 @@ pub fn markdown(number: Int, program: Program, files: [File], starter_names: Set
   text
 }
 
+fn saved_name(file: File, lone_name: Str) -> Text {
+  if file.name == unnamed { lone_name } else { file.name }
+}
+
+spec fn holds(contents: Contents, name: Text, lines: [Line]) -> Bool {
+  contents.get(name) is some(bytes) and bytes[..] == wording.file_bytes(lines)
+}
+
 // What a checkpoint's folder holds. `lone_name` is for the file of a lesson that has no names.
 pub fn folder(
   number: Int,
@@ -47,10 +55,35 @@ pub fn folder(
   starter: Contents,
   lone_name: Str,
 ) -> Contents {
+  // Each file that's been named by this step has the checkpoint's text.
+  claim if files.size == 1 or files.all(file => file.name != unnamed) {
+    every file in files {
+      if file.first_step <= number {
+        holds(result, saved_name(file, lone_name), program.lines(file.name))
+      }
+    }
+  }
+
+  // Nothing else is added, and no other file of the starter's is lost or changed.
+  claim every name: Text {
+    result.get(name) == starter.get(name) or any file in files {
+      file.first_step <= number and saved_name(file, lone_name) == name
+    }
+  }
+
   var contents = copy starter
-  for file in named_by(number, files) {
-    name = if file.name == unnamed { lone_name } else { file.name }
-    contents[name] = Frozen.of(wording.file_text(program.lines(file.name)).into_bytes())
+  for index, file in files {
+    invariant if files.size == 1 or files.all(other => other.name != unnamed) {
+      every done in files[..index] {
+        if done.first_step <= number {
+          holds(contents, saved_name(done, lone_name), program.lines(done.name))
+        }
+      }
+    }
+
+    if file.first_step > number { continue }
+    text = wording.file_text(program.lines(file.name))
+    contents[saved_name(file, lone_name)] = Frozen.of(text.into_bytes())
   }
 
   contents

@@ -132,6 +132,14 @@ fn follow_step(before: Program, step: Step) -> Outcome {
     }
   }
 
+  // A file that none of the step's snippets is for stays as it was.
+  claim if result is :verified(checkpoint, _) {
+    every file: Text {
+      checkpoint.lines(file) == before.lines(file)
+        or any snippet in step.snippets { snippet.file == file }
+    }
+  }
+
   var program = copy before, hints = List<Hint>()
   for index, snippet in step.snippets {
     invariant every file: Text {

@@ -6,7 +6,7 @@ import io
 import ./checkpoints
 import ./explaining
 import ./folders
-import ./following { Outcome }
+import ./following { Outcome, has_all_hints }
 import ./lessons { Lesson }
 import ./names { unnamed }
 import ./printing
@@ -37,6 +37,10 @@ table Trouble | exit_code: u8 {
   bad_input   | 2
   lost_output | 3
 }
+
+// Only `folders` writes, and it saves no checkpoint until this run has made a folder for them.
+claim never uses files except [files.read, folders.create, folders.save]
+claim before folders.save(_, _, _) { folders.create returned _ }
 
 data Failure { trouble: Trouble, message: Text }
 
@@ -184,6 +188,11 @@ fn save_checkpoints(
   lesson: Lesson,
   outcomes: [Outcome],
 ) {
+  // A folder is saved only for a verified step, under that step's number.
+  claim before folders.save(_, name, _) {
+    any i in 0..outcomes.size { name == "{i + 1}" and outcomes[i] is :verified(_, _) }
+  }
+
   var copied = folders.Contents(), lone_name = "program.txt"
   if starter is some(given) {
     if lesson.has_names() {
@@ -209,6 +218,9 @@ fn save_checkpoints(
 }
 
 fn print_lesson(file: cli.File, lesson: Lesson, outcomes: [Outcome], starter_names: Set<Text>) {
+  proved require outcomes.size == lesson.steps.size
+  proved require every i, step in lesson.steps { has_all_hints(step, outcomes[i]) }
+
   print(printing.annotate(lesson, outcomes, starter_names))
   fail_at_mismatch(file, lesson, outcomes)
 }

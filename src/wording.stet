@@ -8,7 +8,15 @@ pub fn code_block(program: [Line], language: Str) -> Text {
   "{fence}{language}\n{text}{fence}"
 }
 
-pub fn file_text(program: [Line]) -> Text { program.map(line => "{line.text}\n").join("") }
+pub spec fn file_bytes(program: [Line]) -> [u8] {
+  program.flat_map(line => line.text.bytes + ['\n'])
+}
+
+pub fn file_text(program: [Line]) -> Text {
+  claim result.bytes == file_bytes(program)
+
+  program.map(line => "{line.text}\n").join("")
+}
 
 // Begins a hint or an explanation.
 pub fn in_file(name: Str) -> Text {
