@@ -1,11 +1,13 @@
 // Compares the printed lesson with a slow model of the rules, which uses none of the program's code
 // and tries every place. Lessons are built from a few lines, so that they often repeat.
+import ./checkpoints
 import ./following
-import ./helpers { refused_line, starter_of }
+import ./helpers { program_of, refused_line, starter_of }
 import ./lessons
 import ./names { unnamed }
 import ./printing
 import ./pupil { obey }
+import ./snippets { Program }
 
 table Code | text: Str {
   call     | "go()"
@@ -266,6 +268,138 @@ test "the printed lesson agrees with the model, and its hints lead to the same p
 ) {
   starter: List<Text> = codes.first_items(8).map(code => copy code.text)
   for is_careful in [false, true] { compare_with_model(starter, drafts, is_careful) }
+}
+
+table Name | text: Str {
+  page     | "index.html"
+  style    | "css/a.css"
+  script   | "A.js"
+}
+
+type Language = css | js
+
+data NamedDraft { name: Name?, language: Language?, draft: Draft }
+
+// What a lesson with names has built so far. `files` is in the order first named.
+data Project {
+  starter: Map<Name, List<Text>>,
+  files: Map<Name, List<Text>> = Map(),
+  languages: Map<Name, Language> = Map(),
+}
+
+fn joined(lines: [Text]) -> Text { lines.map(line => "{line}\n").join("") }
+
+fn Project.checkpoint(self, number: Int) -> Text {
+  var text = "**Checkpoint {number}.** Your whole program should now look like this:\n\n"
+  for name, lines in @files {
+    fence = if lines.has(Code.comment.text) { "````" } else { "```" }
+    language = @languages.get(name)?.name else ""
+    block = ":\n\n{fence}{language}\n{joined(lines)}{fence}"
+    text.add("`{name.text}`{if lines.is_empty() { " is empty." } else { block }}\n\n")
+  }
+
+  if @starter.any((name, _) => not @files.has(name)) {
+    text.add("Leave the other starter files as they are.\n\n")
+  }
+
+  text
+}
+
+// The starter was saved on Windows, so it shows whether a file was copied or printed.
+fn Project.folder(self) -> Map<Text, Frozen<List<u8>>> {
+  var texts = Map<Text, Text>()
+  for name, lines in @starter { texts[name.text] = joined(lines).replace("\n", "\r\n") }
+  for name, lines in @files { texts[name.text] = joined(lines) }
+  Map.of_pairs(texts.map((name, text) => (name, Frozen.of(copy text.bytes))))
+}
+
+// A snippet that applies, with its file as the pupil has it before.
+data Applied { name: Name, before: List<Text>, shown: List<Text> }
+
+// Also returns the project after each verified step, and the snippets that apply.
+fn write_named_lesson(
+  take project: Project,
+  first: Name,
+  steps: [List<NamedDraft>],
+  is_careful: Bool,
+) -> (Example, List<Project>, List<Applied>) {
+  var name = first
+  for named in steps.flat_map(step => step) {
+    name = named.name else name
+    if named.language is some(language) { _ = project.languages.get_or_insert(name, language) }
+  }
+
+  var example = Example {}, verified = List<Project>(), applied = List<Applied>(), fits = true
+  name = first
+  for step, drafts in steps {
+    example.write("# Step\n")
+    is_tried = fits
+    if not is_tried { example.expect_note("Unverified", :page) }
+    for index, named in drafts {
+      name = named.name else name
+      word = if named.name is none and step + index > 0 { "" } else { "file={name.text}" }
+      before = copy project.files.get_or_insert(name, project.starter.get(name) else [])
+      var shown = write_snippet(before, named.draft)
+      if is_careful and model_apply(before, shown) is none { shown = [] }
+
+      Draft { container, fence, .. } = named.draft
+      opening = "{fence.opening} {named.language?.name else ""} {word}"
+      example.write(container.wrap("{opening}\n{joined(shown)}{fence.closing}"))
+      if fits and model_apply(before, shown) is some(after) {
+        project.files[name] = after
+        applied.push(Applied { name, before, shown })
+        example.expect_note("Where", container)
+      } else if is_tried {
+        example.expect_note(if fits { "Mismatch" } else { "Unverified" }, container)
+        fits = false
+      }
+
+      example.write("{container.margin}Try it.\n\n")
+    }
+
+    if fits {
+      verified.push(project)
+      example.expected.add(project.checkpoint(step + 1))
+    }
+  }
+
+  example.write("# The end\n")
+  (example, verified, applied)
+}
+
+test "a lesson of several files is printed and saved as in the model" (
+  starter_files: List<(Name, List<Code>)>,
+  first: Name,
+  drafts: List<(NamedDraft, List<NamedDraft>)>,
+  is_careful: Bool,
+) {
+  var start = Project { starter: Map() }, starter = Program {}
+  for (name, codes) in starter_files.first_items(2) {
+    start.starter[name] = codes.first_items(8).map(code => copy code.text)
+    starter.files[name.text] = program_of(joined(start.starter[name]))
+  }
+
+  steps = drafts.map(((last, others)) => others.first_items(3) + [last])
+  (example, verified, applied) = write_named_lesson(start, first, steps, is_careful)
+  lesson = lessons.parse(example.lesson, starter.files.keys())
+  outcomes = following.follow(starter, lesson.steps)
+  (outline, hints) =
+    without_details(printing.annotate(lesson, outcomes, Set.of(starter.files.keys())))
+  expect outline == example.expected
+
+  for index, project in verified {
+    :verified(program, _) = outcomes[index] else panic("a checkpoint was printed")
+    expect checkpoints.folder(index + 1, program, lesson.files(), start.folder(), "")
+      == project.folder()
+  }
+
+  for index, snippet in applied {
+    opening = "> **Where:** In `{snippet.name.text}`: "
+    expect hints[index].starts_with(opening)
+    var lines = copy snippet.before
+    obey(edit lines, "> **Where:** {hints[index][opening.size..]}", snippet.shown)
+    expect lines == model_apply(snippet.before, snippet.shown)
+  }
 }
 
 test "every short snippet applies to every short program just as in the model" {
