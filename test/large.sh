@@ -53,3 +53,23 @@ code=0
 [ "$code" = 2 ]
 [ ! -s out ]
 grep -qF "lesson.md:400001: this block's label is unclear" err
+
+# One step names 100,000 files, and then one whose name has 100,000 parts.
+awk 'BEGIN {
+  for (i = 1; i <= 100000; i++) print "```diff file=js/" i ".js\n+go(" i ")\n```"
+  printf "```diff file="
+  for (i = 1; i < 100000; i++) printf "a/"
+  print "a\n+deep()\n```"
+}' > lesson.md
+
+"$PROGRAM" lesson.md > out
+[ "$(grep -c '^`.*`:$' out)" = 100001 ]
+[ "$("$PROGRAM" lesson.md --checkpoint 1 --file js/777.js)" = 'go(777)' ]
+
+# Each of 20 steps is saved with a starter of 200 pictures.
+mkdir start
+head -c 2000000 /dev/urandom | split -b 10000 - start/picture-
+awk 'BEGIN { for (i = 1; i <= 20; i++) print "# Step\n```diff file=" i ".js\n+go()\n```" }' > lesson.md
+"$PROGRAM" lesson.md --starter start --save saved > out
+diff -r -x '*.js' start saved/20
+[ "$(find saved -type f | wc -l)" -eq 4210 ]
