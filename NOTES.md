@@ -41,8 +41,8 @@
   Its files may have any names. Each one that a snippet names has to be text, even after a mismatch.
 - A starter's file is saved byte for byte until the step that first names it. Saved files get the
   usual permissions of a new file, and not the starter's.
-- `--save` makes nothing outside DIR, so it exits with 3 if the folder above DIR is missing. If no
-  step is verified, DIR is empty. A starter's file that can't be read is refused.
+- `--save` makes nothing outside DIR, so it exits with 3 if there's no folder to make DIR in. If
+  no step is verified, DIR is empty. A starter's file that can't be read is refused.
 - If saving fails, the lesson is still printed, and the folders that were finished stay. Exit code 3
   outranks a mismatch's 1. A kill or a failing disk may leave a hidden, unfinished folder in DIR.
 - `--file` has to match a name's case. One that hasn't been named by step N is refused, even if that

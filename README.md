@@ -20,7 +20,7 @@ the program begins empty. To see a mismatch, change an early step and forget a l
 > of the program is `size = 60`. That line comes from lesson line 11.
 
 It exits with 0 if all is well, 1 for a mismatch, 2 for input or options that it can't use, and 3
-if its output couldn't be written.
+if its output couldn't be written or saved.
 
 ## Writing a lesson
 
@@ -50,6 +50,35 @@ Other code blocks are illustrations. But if one's label has the word `diff` or `
 `diff:main.py` or `python diff`, the lesson is refused: open a snippet with `diff`, or an
 illustration with `text`. The label is the text after the opening fence, up to any `=` or `"`.
 
+## Several files
+
+Add `file=NAME` to a snippet's opening line, as in `diff css file=css/style.css`. A snippet with no
+name continues the previous snippet's file, and if any has a name, the first must. Each hint then
+names its file, and each checkpoint shows every file named so far.
+
+A name's parts, joined by `/`, are ASCII letters, digits, `_`, `-` and `.`, and none is empty or
+begins with `.`. A name is refused if it clashes with another in the lesson or the starter: that is,
+they differ only in case, or one is the other's folder, ignoring case.
+
+    tmp/addup lesson.md --starter start
+    tmp/addup lesson.md --starter start --checkpoint 2 --file css/style.css
+
+With names, the starter is a folder, and `--checkpoint` needs `--file`. The folder may hold pictures
+and other files that no snippet names. Whatever begins with `.` is skipped, and anything else that
+isn't a plain file or a folder, such as a link, is refused.
+
+## Saving the checkpoints
+
+    tmp/addup examples/flower.md --starter examples/starter.py --save tmp/flower
+
+This prints the lesson as usual, and makes `tmp/flower/1`, `tmp/flower/2` and so on, one for each
+verified step. Each has the files named so far, and the starter's other files byte for byte. With no
+names, the one file is named after the starter, or else `program.txt`.
+
+The folder has to be new, and outside the starter folder. The one above it has to exist. If writing
+fails, the folders that were finished stay, and no numbered folder is left incomplete. `--save` can't
+be used with `--checkpoint`.
+
 ## Limits
 
 - A snippet is applied even if it's indented as an example, or hidden by an attribute or a style
@@ -72,10 +101,11 @@ Proved, for every program and lesson, of each call that returns:
 - A snippet applies exactly when it has one place, its unchanged lines match nowhere else, and the
   lines that it removes are there. It's refused for having no place or several only when that's so.
 - Applying it makes the marked changes at that place, and leaves every other line as it was.
-- A checkpoint is the whole program: the starter after every snippet so far, in order. A mismatch is
-  at the first snippet that has a line with no mark, or doesn't fit the program built by then.
-- Every line in a checkpoint came in the starter file, or is a `+` line of that step or an earlier
-  one.
+- Each file of a checkpoint is whole: it's the starter's, after each of its own snippets so far, in
+  order. A snippet changes no other file. A mismatch is at the first snippet that has a line with no
+  mark, or doesn't fit its file as built by then.
+- Every line of a checkpoint's file came in that starter file, or is a `+` line for that file in
+  that step or an earlier one.
 - A step is unverified exactly when an earlier one has a mismatch, and then has no checkpoint.
 - A note is made for every snippet that's found: a hint, a mismatch or an unverified mark, its own
   or its step's. Each snippet after a mismatch gets such a mark. Putting the notes between the
@@ -83,8 +113,11 @@ Proved, for every program and lesson, of each call that returns:
 - Each snippet that applies has a list of edits, from which its hint is worded. Making them in order
   gives the next program, and takes typing just the added lines. Each edit's line number, the line
   above it, the lines that it deletes and whether it's at the end are true of the pupil's program.
+- A folder is saved only under the number of a verified step. The files gathered for a checkpoint
+  are those listed as named by then, each with exactly its lines, and the starter's others,
+  unchanged. Making that list, and writing the files to the disk, are only tested.
 
-The proofs stop short of the text that's read and printed. These are only tested:
+The proofs stop short of what's read, printed and written. These are only tested:
 
 - **Finding the steps and snippets in the Markdown,** with their fences and margins, and so whether
   the pupil sees a snippet. Lessons are generated from known headings, snippets, illustrations and
@@ -92,9 +125,14 @@ The proofs stop short of the text that's read and printed. These are only tested
   test compares them with a Markdown renderer.
 - **Refusing an unclear label or a printed checkpoint.** Labels are generated from known words, and
   each lesson that's printed for the model is read a second time.
+- **Names.** Which file a snippet is for, and which names are refused, by examples. Clashes are
+  compared with the rule as written, on every short list of some awkward names.
 - **The words of a hint.** A simulated pupil follows them on the model's lessons, and checks each
   number, quoted line, indentation and "at the very end".
-- **Printing** the whole lesson, with its checkpoints and its marks, which the same model checks.
-- **Explanations of a mismatch,** reading the files, `--checkpoint` and exit codes, by examples.
+- **Printing** the whole lesson, with its checkpoints and its marks, which the same model checks, for
+  one file and for several. It checks what each step's folder should hold, too.
+- **Saving,** by examples, with two runs at once, and with simulated kills, power cuts and disk
+  failures. As the program runs, its limits in package.stet deny any write outside `--save`'s folder.
+- **Explanations of a mismatch,** reading the files, the options and exit codes, by examples.
 
 Indexes and arithmetic are checked at run time where they aren't proved.
