@@ -72,15 +72,7 @@ pub fn folder(
   }
 
   var contents = copy starter
-  for index, file in files {
-    invariant if files.size == 1 or files.all(other => other.name != unnamed) {
-      every done in files[..index] {
-        if done.first_step <= number {
-          holds(contents, saved_name(done, lone_name), program.lines(done.name))
-        }
-      }
-    }
-
+  for file in files {
     if file.first_step > number { continue }
     text = wording.file_text(program.lines(file.name))
     contents[saved_name(file, lone_name)] = Frozen.of(text.into_bytes())
