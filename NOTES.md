@@ -2,9 +2,11 @@
 
 ## Open questions about the spec
 
-- **Should two starter files that clash only with each other be refused?** A starter may have both
-  `Cat.png` and `cat.png`. The ticket refuses a lesson at a snippet's line, and here no snippet is at
-  fault, so both files are accepted and saved. On a disk that ignores case, saving then exits with 3.
+- **What should `--pupil` do with a snippet in a teacher's section, such as an answer?** Leaving it
+  out and printing the rest as usual could give the pupil a checkpoint with code that they were never
+  shown, against rules 2, 3 and 5. So the lesson is refused if a pupil's step builds on such a change,
+  and is otherwise printed. The other way is not to apply those snippets, but then the pupil's
+  checkpoints would differ from the teacher's.
 
 ## Rules that must always hold
 
@@ -13,7 +15,8 @@
 3. A checkpoint is the whole program: no line goes missing unless a snippet removed it.
 4. Every step after a mismatch is marked as unverified, and has no checkpoint.
 5. A pupil who follows the hints ends up with the checkpoint.
-6. All of my lesson is printed, in order and as I wrote it.
+6. All of my lesson is printed, in order and as I wrote it. The pupil's copy has all of it but the
+   teacher's sections.
 7. A block that the pupil sees, labelled `diff` or `patch`, is never skipped in silence.
 8. Every snippet in a printed lesson has a hint, a mismatch or an unverified mark, its own or its
    step's.
@@ -21,6 +24,7 @@
 10. A saved folder is a whole, verified checkpoint, and agrees with the printed one.
 11. Saving never overwrites anything, or writes a file outside DIR.
 12. A refusal prints nothing but its reason, and writes nothing.
+13. Without `--pupil`, a teacher's section is like any other.
 
 ## Other rules
 
@@ -37,6 +41,8 @@
   come before or after it.
 - A bad name counts as a name, so a first snippet that has none is reported before it.
 - Only whole names clash, so `CSS/a.css` and `css/b.css` don't.
+- Two starter files that clash only with each other are accepted and saved. On a disk that ignores
+  case, saving then exits with 3.
 - The starter folder may itself be a link. Its empty folders clash with nothing, and aren't saved.
   Its files may have any names. Each one that a snippet names has to be text, even after a mismatch.
 - A starter's file is saved byte for byte until the step that first names it. Saved files get the
@@ -84,4 +90,15 @@
   isn't, no program is printed, and the exit code is 1.
 - A mismatch is also reported on standard error, with the line where its snippet begins.
 - Hints and marks that are already in a lesson are kept as its text, and aren't checked.
+- A teacher's heading begins with `Teacher:` as it's written, so `## **Teacher:** aims` isn't one. An
+  underlined heading's text begins on the first line of its paragraph.
+- The pupil's copy is the usual printed lesson with the teacher's sections cut out. So the blank line
+  below a checkpoint stays, even if only a teacher's section follows it.
+- A teacher's snippets are checked and applied with `--pupil` too, and a mismatch in one is reported
+  on standard error. A teacher's step has no hints, marks, checkpoint or saved folder, and the other
+  steps keep their numbers.
+- `--pupil` is refused if a pupil's step would be tried on code that teacher's snippets have left
+  changed, in any file, even if that step has a mismatch. Any other reason to refuse the lesson is
+  reported first. The line given is that of the first snippet to make a change since the code was
+  last the pupil's at the end of a step.
 - Files are UTF-8. A byte-order mark is dropped, and every line is printed with a plain line feed.
