@@ -21,8 +21,11 @@ pub data Snippet {
 // `body` is the first line below the heading.
 pub data Step { title: Text?, snippets: List<Snippet> = [], start: Int, body: Int, end: Int }
 
-// Every step has a snippet. The sections that have none are only in `lines`.
-pub data Lesson { lines: List<Text>, steps: List<Step> }
+// `start` is the heading's first line. The highest level is 1.
+pub data Heading { title: Text, level: Int, start: Int }
+
+// Every step has a snippet. The sections that have none are only in `lines` and `headings`.
+pub data Lesson { lines: List<Text>, headings: List<Heading>, steps: List<Step> }
 
 pub fn Lesson.has_names(self) -> Bool { @steps.any(step => step.snippets[0].file != unnamed) }
 
@@ -90,7 +93,7 @@ pub fn parse(text: Str, starter_names: [Text] = []) -> Lesson {
 
   lines: List<Text> = text.lines().map(line => copy line)
   var steps = List<Step>(), step = Step { title: none, start: 0, body: 0, end: lines.size }, at = 0
-  var reader = Reader.new(), naming = Naming.new(starter_names)
+  var reader = Reader.new(), naming = Naming.new(starter_names), headings = List<Heading>()
   while at < lines.size {
     invariant at >= 0 and are_written_in(lines, step.snippets)
     invariant every found in steps { are_written_in(lines, found.snippets) }
@@ -120,7 +123,8 @@ pub fn parse(text: Str, starter_names: [Text] = []) -> Lesson {
       at = end_of_spans(lines, at + 1, open, reader)
     } else {
       at += 1
-      if kind is :heading(title, size) {
+      if kind is :heading(title, level, size) {
+        headings.push(Heading { title, level, start: at - size })
         steps.push(Step { ..step, end: at - size })
         step = Step { title, start: at - size, body: at, end: lines.size }
       }
@@ -129,7 +133,7 @@ pub fn parse(text: Str, starter_names: [Text] = []) -> Lesson {
 
   steps.push(step)
   steps.retain(section => not section.snippets.is_empty())
-  Lesson { lines, steps }
+  Lesson { lines, headings, steps }
 }
 
 // What the snippets so far have said about files. `file` is the last one's, and `unnamed_line` is

@@ -14,7 +14,11 @@ pub type Reader { containers: List<Container>, open: Open }
 pub data Fence { bar: Text, info: Text }
 
 // `size` counts a heading's lines, of which the one just read is the last.
-pub type LineKind = heading(title: Text, size: Int) | fence(Fence) | span(OpenSpan) | other
+pub type LineKind =
+  | heading(title: Text, level: Int, size: Int)
+  | fence(Fence)
+  | span(OpenSpan)
+  | other
 
 pub fn Reader.new() -> Reader { Reader { containers: [], open: :nothing } }
 
@@ -31,7 +35,8 @@ pub fn Reader.read(edit self, written: Str, line_number: Int) -> LineKind {
   if is_in_html and fence is none { return html_kind(written, line_number) }
 
   if is_inside and is_underline(line[start..]) and @open is :paragraph(lines) {
-    heading = LineKind.heading(lines.join(" "), lines.size + 1)
+    level = if line.ends_with("=") { 1 } else { 2 }
+    heading = LineKind.heading(lines.join(" "), level, lines.size + 1)
     @open = :nothing
     return if @is_nested() { :other } else { heading }
   }
@@ -67,7 +72,7 @@ fn html_kind(written: Str, line_number: Int) -> LineKind {
 }
 
 fn plain_kind(written: Str) -> LineKind {
-  if heading_title(written) is some(title) { :heading(title, 1) } else { :other }
+  if hash_heading(written) is some((title, level)) { :heading(title, level, 1) } else { :other }
 }
 
 pub fn Reader.is_indented(self) -> Bool { @containers.has(:indent) }
@@ -165,7 +170,7 @@ fn bullet_width(line: Str) -> Int? {
 fn is_plain_text(content: Str) -> Bool {
   not content.is_empty()
     and opening_fence(content) is none
-    and heading_title(content) is none
+    and hash_heading(content) is none
     and not is_rule(content)
 }
 
@@ -183,12 +188,13 @@ fn is_underline(line: Str) -> Bool {
     and max(line.skip(start, "="), line.skip(start, "-")) == line.size
 }
 
-fn heading_title(line: Str) -> Text? {
+// Returns the title and the level of a heading that begins with `#`.
+fn hash_heading(line: Str) -> (Text, Int)? {
   indent = line.skip(0, " ")
   end = line.skip(indent, "#")
   if indent > 3 or end - indent is not 1..=6 { return none }
   if line.get(end) is some(next) and not next.is_space() { return none }
-  line[end..].trim()
+  (line[end..].trim(), end - indent)
 }
 
 pub fn opening_fence(line: Str) -> Fence? {

@@ -1,0 +1,57 @@
+// Joins the lines that are outside the teacher's sections.
+fn kept(text: Str) -> Text {
+  lesson = lessons.parse(text)
+  left_out = section_lines(lesson)
+  var lines = List<Text>()
+  for at, line in lesson.lines {
+    if not left_out.has(at) { lines.push(line) }
+  }
+
+  lines.join("\n")
+}
+
+test "a section runs to the next heading of the same or a higher level, or else to the end" {
+  section = "a\n\n### Teacher: aims\n\nb\n#### Words\nc\n\n"
+  next = each("### Next", "   ## Next", "#", "Next\n-", "Next\nstep\n ===  ")
+  expect kept("{section}{next}\nd") == "a\n\n{next}\nd"
+  expect kept(section) == "a\n"
+}
+
+test "a heading underlined with = has level 1, and one underlined with - has level 2" {
+  expect kept("Teacher: a\n===\n## b\nc\n---\n# d") == "# d"
+  expect kept("Teacher: a\nb\n---\n### c\n## d") == "## d"
+  expect kept("# Teacher:\nb\n---\nc\n===") == "c\n==="
+}
+
+test "a teacher's heading in a teacher's section neither shortens it nor makes it longer" {
+  expect kept("## Teacher: a\n### Teacher: b\n### c\n## d") == "## d"
+  expect kept("### Teacher: a\n## Teacher: b\n### c\n## d") == "## d"
+  expect kept("## Teacher: a\n### Teacher: b\n## c\n### d") == "## c\n### d"
+}
+
+test "a teacher's heading may be in any case" {
+  expect kept("#{each(" TEACHER:", " teacher:aims", "\t  TeAcHeR: aims #")}\na") == ""
+}
+
+test "other words begin no section" {
+  heading = each("# Teachers: a", "# Teacher", "# Teacher : a", "# A teacher: b", "# *Teacher:*")
+  expect kept("{heading}\na") == "{heading}\na"
+  expect kept("Ask your\nteacher: why?\n---") == "Ask your\nteacher: why?\n---"
+}
+
+test "a heading that can't begin a step neither begins nor ends a section" {
+  text = each(
+    "```\n# TITLE\n```",
+    "```diff\n # TITLE\n```",
+    "<!--\n# TITLE\n-->",
+    "<pre>\n# TITLE\n</pre>",
+    "    # TITLE",
+    "> # TITLE",
+    "- # TITLE",
+    "- TITLE\n  ===",
+    "#TITLE",
+    "####### TITLE",
+  )
+  expect kept(text.replace("TITLE", "Teacher: a")) == text.replace("TITLE", "Teacher: a")
+  expect kept("## Teacher: a\n\n{text}\n\nb") == ""
+}
