@@ -1,4 +1,4 @@
-// addup LESSON [--starter PATH] [--checkpoint N [--file NAME] | --save DIR]
+// addup LESSON [--starter PATH] [--checkpoint N [--file NAME] | [--pupil] [--save DIR]]
 //
 // Reads the files and prints and saves the result. Only this module and `folders` use ports.
 import cli
@@ -11,6 +11,7 @@ import ./lessons { Lesson }
 import ./names { unnamed }
 import ./printing
 import ./snippets { Program }
+import ./teachers
 import ./wording
 
 // Follows the code changes in a Markdown lesson, and prints it with hints and checkpoints.
@@ -20,16 +21,19 @@ data Options {
   checkpoint: Int?,    // print only this checkpoint, as a file that can be run
   file: Text?,         // which of that checkpoint's files to print, if snippets name files
   save: cli.File?,     // also save each checkpoint as a folder in DIR, which has to be new
+  pupil: Bool,         // leave out each section whose heading begins with "Teacher:"
 }
   where file is none or checkpoint is not none, "--file needs --checkpoint",
-    save is none or checkpoint is none, "--save can't be used with --checkpoint"
+    save is none or checkpoint is none, "--save can't be used with --checkpoint",
+    not pupil or checkpoint is none, "--pupil can't be used with --checkpoint"
 
 Options is cli.Cli {
   lesson as "LESSON",
   starter as "-s --starter PATH",
   checkpoint as "-c --checkpoint N",
   file as "--file NAME",
-  save as "--save DIR"
+  save as "--save DIR",
+  pupil as "--pupil"
 }
 
 table Trouble | exit_code: u8 {
@@ -187,10 +191,16 @@ fn save_checkpoints(
   starter_names: Set<Text>,
   lesson: Lesson,
   outcomes: [Outcome],
+  left_out: Set<Int>,
 ) {
-  // A folder is saved only for a verified step, under that step's number.
+  // A folder is saved only for a verified step that's printed, under that step's number.
   claim before folders.save(_, name, _) {
-    any i in 0..outcomes.size { name == "{i + 1}" and outcomes[i] is :verified(_, _) }
+    any i in 0..outcomes.size {
+      name == "{i + 1}"
+        and outcomes[i] is :verified(_, _)
+        and lesson.steps.get(i) is some(step)
+        and not left_out.has(step.start)
+    }
   }
 
   var copied = folders.Contents(), lone_name = "program.txt"
@@ -211,17 +221,24 @@ fn save_checkpoints(
   files = lesson.files()
   for index, outcome in outcomes {
     :verified(program, _) = outcome else break
+    if left_out.has(lesson.steps[index].start) { continue }
     name = "{index + 1}"
     contents = checkpoints.folder(index + 1, program, files, copied, lone_name)
     folders.save(parent, name, contents) catch e { fail unsaved("{parent.name_of(name)}: {e}") }
   }
 }
 
-fn print_lesson(file: cli.File, lesson: Lesson, outcomes: [Outcome], starter_names: Set<Text>) {
+fn print_lesson(
+  file: cli.File,
+  lesson: Lesson,
+  outcomes: [Outcome],
+  starter_names: Set<Text>,
+  left_out: Set<Int>,
+) {
   proved require outcomes.size == lesson.steps.size
   proved require every i, step in lesson.steps { has_all_hints(step, outcomes[i]) }
 
-  print(printing.annotate(lesson, outcomes, starter_names))
+  print(printing.annotate(lesson, outcomes, starter_names, left_out))
   fail_at_mismatch(file, lesson, outcomes)
 }
 
@@ -235,18 +252,24 @@ fn run(options: Options) {
     return print_checkpoint(options, lesson, outcomes, number)
   }
 
+  left_out = if options.pupil { teachers.section_lines(lesson) } else { Set<Int>() }
+
   // Saving comes first, since it may be refused, and a closed pipe would end the run.
   if options.save is some(target) {
-    save_checkpoints(target, options.starter, starter_names, lesson, outcomes) catch failure {
+    save_checkpoints(
+      target, options.starter, starter_names, lesson, outcomes, left_out,
+    ) catch failure {
       if failure.trouble == :lost_output {
-        print_lesson(options.lesson, lesson, outcomes, starter_names) catch other { other.report() }
+        print_lesson(options.lesson, lesson, outcomes, starter_names, left_out) catch other {
+          other.report()
+        }
       }
 
       fail failure
     }
   }
 
-  print_lesson(options.lesson, lesson, outcomes, starter_names)
+  print_lesson(options.lesson, lesson, outcomes, starter_names, left_out)
 }
 
 fn main() -> u8 {

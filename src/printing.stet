@@ -28,17 +28,24 @@ spec fn is_fully_noted(step: Step, notes: [Note]) -> Bool {
   }
 }
 
-pub fn annotate(lesson: Lesson, outcomes: [Outcome], starter_names: Set<Text>) -> Text {
+// `left_out` has the indexes of lines not to print. A step's notes are left out with its heading.
+pub fn annotate(
+  lesson: Lesson,
+  outcomes: [Outcome],
+  starter_names: Set<Text>,
+  left_out: Set<Int> = Set(),
+) -> Text {
   require outcomes.size == lesson.steps.size
   proved require every i, step in lesson.steps { has_all_hints(step, outcomes[i]) }
 
   files = lesson.files()
   var notes = List<Note>()
   for index, step in lesson.steps {
+    if left_out.has(step.start) { continue }
     notes.append(notes_for(step, index + 1, outcomes[index], files, starter_names))
   }
 
-  weave(lesson, notes)
+  weave(lesson, notes, left_out)
 }
 
 fn notes_for(
@@ -88,14 +95,16 @@ fn below(snippet: Snippet, text: Str) -> Note {
 }
 
 // Puts each note in its place, with a blank line on each side so that it joins no paragraph.
-fn weave(lesson: Lesson, notes: [Note]) -> Text {
+fn weave(lesson: Lesson, notes: [Note], left_out: Set<Int>) -> Text {
   // A snippet with no note would look as if it had passed.
-  proved require every step in lesson.steps { is_fully_noted(step, notes) }
+  proved require every step in lesson.steps {
+    left_out.has(step.start) or is_fully_noted(step, notes)
+  }
 
   lines = lesson.lines
   var out = "", done = 0
   for index, note in notes {
-    for line in lines[done..note.at] { out.add("{line}\n") }
+    add_lines(edit out, lines[..note.at], done, left_out)
     is_after_blank = done < note.at and lines[note.at - 1].is_blank()
     done = note.at
 
@@ -112,6 +121,14 @@ fn weave(lesson: Lesson, notes: [Note]) -> Text {
     }
   }
 
-  for line in lines[done..] { out.add("{line}\n") }
+  add_lines(edit out, lines, done, left_out)
   out
+}
+
+fn add_lines(edit out: Text, lines: [Text], start: Int, left_out: Set<Int>) {
+  require 0 <= start <= lines.size
+
+  for at in start..lines.size {
+    if not left_out.has(at) { out.add("{lines[at]}\n") }
+  }
 }
