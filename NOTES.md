@@ -98,7 +98,7 @@
   on standard error. A teacher's step has no hints, marks, checkpoint or saved folder, and the other
   steps keep their numbers.
 - `--pupil` is refused if a pupil's step would be tried on code that teacher's snippets have left
-  changed, in any file, even if that step has a mismatch. Any other reason to refuse the lesson is
-  reported first. The line given is that of the first snippet to make a change since the code was
-  last the pupil's at the end of a step.
+  changed, in any file, even if that step has a mismatch. A flaw in the lesson's Markdown or names
+  is reported first. The line given is that of the first snippet with a `+` or `-` line since a step
+  last ended with the pupil's code.
 - Files are UTF-8. A byte-order mark is dropped, and every line is printed with a plain line feed.

@@ -17,6 +17,8 @@ pub data Snippet {
   end: Int,
 }
 
+pub fn Snippet.has_changes(self) -> Bool { @lines.any(line => line.text.get(0) is some('+' | '-')) }
+
 // The lines from a heading up to the next. Only those before the first heading have no title.
 // `body` is the first line below the heading.
 pub data Step { title: Text?, snippets: List<Snippet> = [], start: Int, body: Int, end: Int }

@@ -228,6 +228,22 @@ fn save_checkpoints(
   }
 }
 
+// Returns the indexes of the lines that the pupil's copy leaves out.
+fn cut_for_pupil(
+  file: cli.File,
+  starter: Program,
+  lesson: Lesson,
+  outcomes: [Outcome],
+) -> Set<Int> {
+  left_out = teachers.section_lines(lesson)
+  index = teachers.unseen_change(starter, lesson.steps, outcomes, left_out) else return left_out
+  snippet = lesson.steps[index].snippets.first_where(shown => shown.has_changes())
+    else panic("only a snippet changes the program")
+  message = "{file.text()}:{snippet.start + 1}: --pupil would leave out this snippet, but a later "
+    + "step builds on its changes: move it out of the teacher's section, or label it `text`"
+  fail Failure { trouble: :bad_input, message }
+}
+
 fn print_lesson(
   file: cli.File,
   lesson: Lesson,
@@ -247,12 +263,17 @@ fn Failure.report(self) { io.print_error("addup: {@message}") }
 fn run(options: Options) {
   starter_names = list_starter(options.starter)
   lesson = read_lesson(options.lesson, starter_names.keys())
-  outcomes = following.follow(read_starter(options.starter, starter_names, lesson), lesson.steps)
+  starter = read_starter(options.starter, starter_names, lesson)
+  outcomes = following.follow(starter, lesson.steps)
   if options.checkpoint is some(number) {
     return print_checkpoint(options, lesson, outcomes, number)
   }
 
-  left_out = if options.pupil { teachers.section_lines(lesson) } else { Set<Int>() }
+  left_out = if options.pupil {
+    cut_for_pupil(options.lesson, starter, lesson, outcomes)
+  } else {
+    Set<Int>()
+  }
 
   // Saving comes first, since it may be refused, and a closed pipe would end the run.
   if options.save is some(target) {

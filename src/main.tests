@@ -1189,3 +1189,59 @@ test "a teacher's step has no hint, checkpoint or folder in the pupil's copy" wi
       == (CommandResult { stdout: printed_a + ending }, files_of([("out/1/program.txt", "a\n")]))
   })
 }
+
+const unseen_change = "--pupil would leave out this snippet, but a later step builds on its "
+  + "changes: move it out of the teacher's section, or label it `text`"
+
+test "--pupil is refused if a pupil's step builds on a teacher's change" with scenarios {
+  // The pupil's snippet may need the change, not mention it, or have a mismatch.
+  change = each(" a\n+b", "-a", "-a\n+ a")
+  next = each(" b\n+c", "+c\n a", "+c", "")
+  with_files("{adds_a}# Teacher:\n```diff\n{change}\n```\n# Two\n```diff\n{next}\n```", "", () => {
+    expect run_saving("lesson.md --pupil --save out")
+      == (refusal("lesson.md:8: {unseen_change}"), Files())
+    expect not is_folder("out")
+  })
+}
+
+test "a teacher's change to another file is refused, since each checkpoint shows it"
+    with scenarios {
+  answer = each("file=answer.js\n+jump();", "file=art/cat.txt\n-=^.^=")
+  lesson = "# Teacher:\n## Answer\n```diff {answer}\n```\n# One\n```diff file=a.js\n+a\n```"
+  with_folder(lesson, () => {
+    expect run_command("lesson.md -s start --pupil") == refusal("lesson.md:3: {unseen_change}")
+  })
+}
+
+const undoes_b = "## Teacher: undo\n\n```diff\n-a\n-b\n+a\n```\n\n"
+
+test "the change that's reported is the first since the code was the pupil's" with scenarios {
+  shows_first = "## Teacher: again\n```diff\n a\n```\n```diff\n a\n+b\n```\n"
+  more = "## Teacher: more\n```diff\n b\n+c\n```\n"
+  with_files(adds_a + answers_b + undoes_b + shows_first + more + adds_a, "", () => {
+    expect run_command("lesson.md --pupil") == refusal("lesson.md:26: {unseen_change}")
+  })
+}
+
+test "a teacher's snippets may leave the code as it was, and the steps keep their numbers"
+    with scenarios {
+  two = "# Two\n\n```diff\n-a\n```\n\n"
+  stdout = "{printed_a}{two}> **Where:** Delete line 1 (`a`).\n\n"
+    + "**Checkpoint 4.** Your program should now be empty.\n"
+  with_files(adds_a + answers_b + undoes_b + two, "", () => {
+    saved = files_of([("out/1/program.txt", "a\n"), ("out/4/program.txt", "")])
+    expect run_saving("lesson.md --pupil --save out") == (CommandResult { stdout }, saved)
+  })
+}
+
+test "a mismatch in a teacher's section is reported, and later steps are unverified"
+    with scenarios {
+  stdout = "{printed_a}# Two\n\n"
+    + "> **Unverified:** an earlier step has a mismatch, so this one wasn't checked.\n\n"
+    + "```diff\n-a\n```\n"
+  with_files("{adds_a}{answers_b}### Oops\n```diff\n z\n```\n# Two\n\n```diff\n-a\n```", "", () => {
+    stderr = run_command("lesson.md").stderr
+    expect stderr.starts_with("addup: lesson.md:15: mismatch in \"Oops\"\n")
+    expect run_command("lesson.md --pupil") == CommandResult { exit_code: 1, stdout, stderr }
+  })
+}
