@@ -8,6 +8,7 @@ import ./names { unnamed }
 import ./printing
 import ./pupil { obey }
 import ./snippets { Program }
+import ./teachers
 
 table Code | text: Str {
   call     | "go()"
@@ -399,6 +400,108 @@ test "a lesson of several files is printed and saved as in the model" (
     var lines = copy snippet.before
     obey(edit lines, "> **Where:** {hints[index][opening.size..]}", snippet.shown)
     expect lines == model_apply(snippet.before, snippet.shown)
+  }
+}
+
+table Rank | level: Int | text: Str {
+  first    | 1          | "# TITLE"
+  equals   | 1          | "TITLE\n==="
+  second   | 2          | "## TITLE"
+  dashes   | 2          | "TITLE\nand more\n---"
+  third    | 3          | "  ### TITLE"
+  sixth    | 6          | "###### TITLE"
+}
+
+table Title | text: Str         | is_teachers: Bool {
+  step      | "Step"            | false
+  plural    | "Teachers: hello" | false
+  later     | "Ask a teacher:"  | false
+  aims      | "Teacher: aims"   | true
+  upper     | "TEACHER:"        | true
+}
+
+data Section { rank: Rank, title: Title, aside: Aside, draft: Draft? }
+
+fn is_cut(sections: [Section], index: Int) -> Bool {
+  for first, top in sections[..index + 1] {
+    is_over = sections[first + 1..index + 1].any(next => next.rank.level <= top.rank.level)
+    if top.title.is_teachers and not is_over { return true }
+  }
+
+  false
+}
+
+// Also returns the program after each snippet that the pupil applies, or none if one of the pupil's
+// steps would be tried on code that the pupil doesn't have.
+fn write_pupils_lesson(
+  starter: [Text],
+  sections: [Section],
+  is_careful: Bool,
+) -> (Example, List<List<Text>>?) {
+  var example = Example {}, program = copy starter, fits = true, step = 0
+  var built = List<List<Text>>(), is_refused = false
+  for index, section in sections {
+    is_printed = not is_cut(sections, index)
+    var part = Example {}
+    part.write("{section.rank.text.replace("TITLE", section.title.text)}\n")
+    if section.draft is not none and not fits { part.expect_note("Unverified", :page) }
+    part.write("{section.aside.text.replace("DECOY", "# Teacher: decoy\n{decoy}")}\n\n")
+    if section.draft is some(draft) {
+      step += 1
+      if is_printed and fits and program != (built.last() else starter) { is_refused = true }
+
+      var shown = write_snippet(program, draft)
+      if is_careful and model_apply(program, shown) is none { shown = [] }
+      part.write(draft.container.wrap(fenced(shown)))
+      if fits and model_apply(program, shown) is some(next) {
+        program = next
+        part.applied.push(shown)
+        part.expect_note("Where", draft.container)
+      } else if fits {
+        fits = false
+        part.expect_note("Mismatch", draft.container)
+      }
+
+      part.write("{draft.container.margin}Try it.\n\n")
+      if fits {
+        part.expected.add(model_checkpoint(step, program))
+        if index + 1 < sections.size { part.expected.add("\n") }
+        if is_printed { built.push(program) }
+      }
+    }
+
+    example.lesson.add(part.lesson)
+    if is_printed {
+      example.expected.add(part.expected)
+      example.applied.append(part.applied)
+    }
+  }
+
+  (example, if is_refused { none } else { built })
+}
+
+test "the pupil's copy agrees with the model, and its hints alone lead to its checkpoints" (
+  codes: List<Code>,
+  sections: List<Section>,
+  is_careful: Bool,
+) {
+  starter: List<Text> = codes.first_items(8).map(code => copy code.text)
+  (example, built) = write_pupils_lesson(starter, sections, is_careful)
+  lesson = lessons.parse(example.lesson)
+  start = starter_of(joined(starter))
+  outcomes = following.follow(start, lesson.steps)
+  left_out = teachers.section_lines(lesson)
+  unseen = teachers.unseen_change(start, lesson.steps, outcomes, left_out)
+  expect (unseen is none) == (built is not none)
+  programs = built else return
+
+  (outline, hints) = without_details(printing.annotate(lesson, outcomes, Set(), left_out))
+  expect outline == example.expected
+
+  var program = copy starter
+  for index, shown in example.applied {
+    obey(edit program, hints[index], shown)
+    expect program == programs[index]
   }
 }
 
