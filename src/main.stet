@@ -235,6 +235,10 @@ fn cut_for_pupil(
   lesson: Lesson,
   outcomes: [Outcome],
 ) -> Set<Int> {
+  proved require every i in 1..outcomes.size {
+    if outcomes[i] is :verified(_, _) { outcomes[i - 1] is :verified(_, _) }
+  }
+
   left_out = teachers.section_lines(lesson)
   index = teachers.unseen_change(starter, lesson.steps, outcomes, left_out) else return left_out
   snippet = lesson.steps[index].snippets.first_where(shown => shown.has_changes())

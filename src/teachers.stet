@@ -1,15 +1,50 @@
 // Finds the teacher's sections, which the pupil's copy leaves out, and checks that the rest adds up
 // without them.
+import ./applying { texts }
 import ./following { Outcome }
 import ./lessons { Heading, Lesson, Step }
 import ./snippets { Line, Program }
 
 fn is_for_teacher(heading: Heading) -> Bool { heading.title.lower_ascii().starts_with("teacher:") }
 
+// Whether the heading at `first` begins a teacher's section that no heading before `end` ends.
+spec fn is_open(headings: [Heading], first: Int, end: Int) -> Bool {
+  0 <= first < end <= headings.size
+    and is_for_teacher(headings[first])
+    and every later in first + 1..end { headings[later].level > headings[first].level }
+}
+
+// Whether a line is between this heading's start and the next one's, in a teacher's section.
+spec fn is_teachers_line(lesson: Lesson, index: Int, at: Int) -> Bool {
+  heading = lesson.headings.get(index) else return false
+  heading.start <= at < (lesson.headings.get(index + 1)?.start else lesson.lines.size)
+    and any first in 0..=index { is_open(lesson.headings, first, index + 1) }
+}
+
 // Returns the indexes of the lesson's lines that are in a teacher's section.
 pub fn section_lines(lesson: Lesson) -> Set<Int> {
+  claim every at: Int {
+    result.has(at) == any index in 0..lesson.headings.size { is_teachers_line(lesson, index, at) }
+  }
+
   var found = Set<Int>(), open_level: Int? = none
   for index, heading in lesson.headings {
+    invariant every first in 0..index {
+      if is_open(lesson.headings, first, index) {
+        open_level is some(level) and level <= lesson.headings[first].level
+      }
+    }
+
+    invariant if open_level is some(level) {
+      any first in 0..index {
+        is_open(lesson.headings, first, index) and lesson.headings[first].level == level
+      }
+    }
+
+    invariant every at: Int {
+      found.has(at) == any done in 0..index { is_teachers_line(lesson, done, at) }
+    }
+
     if open_level is some(level) and heading.level <= level { open_level = none }
     if open_level is none and is_for_teacher(heading) { open_level = heading.level }
     if open_level is none { continue }
@@ -21,6 +56,39 @@ pub fn section_lines(lesson: Lesson) -> Set<Int> {
   found
 }
 
+// A file after the first `count` steps, by the last of their checkpoints that isn't left out.
+spec fn last_shown(
+  starter: Program,
+  steps: [Step],
+  outcomes: [Outcome],
+  left_out: Set<Int>,
+  count: Int,
+  file: Text,
+) -> [Text] {
+  step = steps.get(count - 1) else return texts(starter.lines(file))
+  if not left_out.has(step.start) and outcomes.get(count - 1) is some(:verified(program, _)) {
+    return texts(program.lines(file))
+  }
+
+  last_shown(starter, steps, outcomes, left_out, count - 1, file)
+}
+
+// Whether this is a pupil's step, and is tried on a checkpoint other than the pupil's last.
+spec fn starts_from_unseen(
+  starter: Program,
+  steps: [Step],
+  outcomes: [Outcome],
+  left_out: Set<Int>,
+  index: Int,
+) -> Bool {
+  step = steps.get(index) else return false
+  not left_out.has(step.start)
+    and outcomes.get(index - 1) is some(:verified(before, _))
+    and any file: Text {
+      texts(before.lines(file)) != last_shown(starter, steps, outcomes, left_out, index, file)
+    }
+}
+
 // Returns the index of a teacher's step whose changes a pupil's step would be tried on. The pupil
 // never sees those changes, so that step's hints and checkpoint wouldn't fit their program.
 pub fn unseen_change(
@@ -30,9 +98,27 @@ pub fn unseen_change(
   left_out: Set<Int>,
 ) -> Int? {
   require outcomes.size == steps.size
+  proved require every i in 1..outcomes.size {
+    if outcomes[i] is :verified(_, _) { outcomes[i - 1] is :verified(_, _) }
+  }
+
+  claim (result is not none) == any index in 0..steps.size {
+    starts_from_unseen(starter, steps, outcomes, left_out, index)
+  }
 
   var pupils = copy starter, unseen: Int? = none
   for index, outcome in outcomes {
+    invariant every file: Text {
+      texts(pupils.lines(file)) == last_shown(starter, steps, outcomes, left_out, index, file)
+    }
+
+    invariant (unseen is not none)
+      == (outcomes.get(index - 1) is some(:verified(before, _))
+        and any file: Text { texts(before.lines(file)) != texts(pupils.lines(file)) })
+    invariant every done in 0..index {
+      not starts_from_unseen(starter, steps, outcomes, left_out, done)
+    }
+
     is_printed = not left_out.has(steps[index].start)
     if is_printed and unseen is not none { return unseen }
 
@@ -50,6 +136,8 @@ pub fn unseen_change(
 
 // A line that was removed and typed again is the same, though it has another origin.
 fn has_same_code(a: Program, b: Program) -> Bool {
+  claim result == every file: Text { texts(a.lines(file)) == texts(b.lines(file)) }
+
   a.files.all((name, lines) => has_same_text(lines, b.lines(name)))
     and b.files.all((name, lines) => lines.is_empty() or a.files.has(name))
 }
