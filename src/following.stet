@@ -12,7 +12,7 @@ pub data Stop { snippet: Size, reason: Reason, file: Text, lines: List<Line>, hi
 
 pub type Outcome = verified(checkpoint: Program, hints: List<Hint>) | stopped(Stop) | unverified
 
-spec fn step_shows(step: Step, file: Text, line: Line) -> Bool {
+pub spec fn step_shows(step: Step, file: Text, line: Line) -> Bool {
   any snippet in step.snippets { snippet.file == file and shows_added(snippet.lines, line) }
 }
 
@@ -101,6 +101,17 @@ pub fn follow(starter: Program, steps: [Step]) -> List<Outcome> {
         every line in checkpoint.lines(file) {
           starter.lines(file).has(line)
             or any shown in 0..=i { step_shows(steps[shown], file, line) }
+        }
+      }
+    }
+  }
+
+  // A line that's new in a checkpoint was shown in its own step.
+  claim every i in 1..steps.size {
+    if result[i - 1] is :verified(before, _) and result[i] is :verified(checkpoint, _) {
+      every file: Text {
+        every line in checkpoint.lines(file) {
+          before.lines(file).has(line) or step_shows(steps[i], file, line)
         }
       }
     }

@@ -94,6 +94,24 @@ fn below(snippet: Snippet, text: Str) -> Note {
   Note { at: snippet.end, text, margin: snippet.margin }
 }
 
+// This range of lines as they were written, apart from those that are left out.
+spec fn kept_bytes(lines: [Text], start: Int, end: Int, left_out: Set<Int>) -> [u8] {
+  if end <= start { return [] }
+  last = lines.get(end - 1) else return []
+  above = kept_bytes(lines, start, end - 1, left_out)
+  if left_out.has(end - 1) { above } else { above + last.bytes + ['\n'] }
+}
+
+// Whether `out` is the kept lines before `end`, in order, with other text only where notes go.
+spec fn is_woven(out: Text, lines: [Text], end: Int, notes: [Note], left_out: Set<Int>) -> Bool {
+  note = notes.last() else return out.bytes == kept_bytes(lines, 0, end, left_out)
+  0 <= note.at <= end <= lines.size and any above: Text, noted: Text {
+    is_woven(above, lines, note.at, notes[..notes.size - 1], left_out)
+      and above.bytes.is_prefix_of(noted.bytes)
+      and out.bytes == noted.bytes + kept_bytes(lines, note.at, end, left_out)
+  }
+}
+
 // Puts each note in its place, with a blank line on each side so that it joins no paragraph.
 fn weave(lesson: Lesson, notes: [Note], left_out: Set<Int>) -> Text {
   // A snippet with no note would look as if it had passed.
@@ -101,10 +119,24 @@ fn weave(lesson: Lesson, notes: [Note], left_out: Set<Int>) -> Text {
     left_out.has(step.start) or is_fully_noted(step, notes)
   }
 
+  claim is_woven(result, lesson.lines, lesson.lines.size, notes, left_out)
+
   lines = lesson.lines
   var out = "", done = 0
+  spec var above = out
   for index, note in notes {
-    add_lines(edit out, lines[..note.at], done, left_out)
+    invariant above.bytes.is_prefix_of(out.bytes)
+    invariant if index == 0 {
+      out.is_empty() and done == 0
+    } else {
+      done == notes[index - 1].at
+        and 0 <= done <= lines.size
+        and is_woven(above, lines, done, notes[..index - 1], left_out)
+    }
+
+    add_lines(edit out, lines, done, note.at, left_out)
+    prove is_woven(out, lines, note.at, notes[..index], left_out)
+    spec above = out
     is_after_blank = done < note.at and lines[note.at - 1].is_blank()
     done = note.at
 
@@ -121,14 +153,17 @@ fn weave(lesson: Lesson, notes: [Note], left_out: Set<Int>) -> Text {
     }
   }
 
-  add_lines(edit out, lines, done, left_out)
+  add_lines(edit out, lines, done, lines.size, left_out)
   out
 }
 
-fn add_lines(edit out: Text, lines: [Text], start: Int, left_out: Set<Int>) {
-  require 0 <= start <= lines.size
+fn add_lines(edit out: Text, lines: [Text], start: Int, end: Int, left_out: Set<Int>) {
+  require 0 <= start <= end <= lines.size
+  claim out.bytes == (old out).bytes + kept_bytes(lines, start, end, left_out)
 
-  for at in start..lines.size {
+  for at in start..end {
+    invariant out.bytes == (old out).bytes + kept_bytes(lines, start, at, left_out)
+
     if not left_out.has(at) { out.add("{lines[at]}\n") }
   }
 }

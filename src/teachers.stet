@@ -1,7 +1,7 @@
 // Finds the teacher's sections, which the pupil's copy leaves out, and checks that the rest adds up
 // without them.
 import ./applying { texts }
-import ./following { Outcome }
+import ./following { Outcome, follow, step_shows }
 import ./lessons { Heading, Lesson, Step }
 import ./snippets { Line, Program }
 
@@ -144,4 +144,38 @@ fn has_same_code(a: Program, b: Program) -> Bool {
 
 fn has_same_text(a: [Line], b: [Line]) -> Bool {
   a.map(line => line.text) == b.map(line => line.text)
+}
+
+spec fn was_shown(
+  starter: Program,
+  steps: [Step],
+  left_out: Set<Int>,
+  count: Int,
+  file: Text,
+  text: Text,
+) -> Bool {
+  texts(starter.lines(file)).has(text) or any index in 0..min(count, steps.size) {
+    not left_out.has(steps[index].start)
+      and any line: Line { line.text == text and step_shows(steps[index], file, line) }
+  }
+}
+
+// Unless the lesson is refused, a checkpoint in the pupil's copy gives away none of the teacher's
+// code.
+pub proof fn gives_nothing_away(
+  starter: Program,
+  steps: [Step],
+  left_out: Set<Int>,
+  count: Int,
+  file: Text,
+) {
+  require 0 <= count <= steps.size
+  require unseen_change(starter, steps, follow(starter, steps), left_out) is none
+  claim every text in last_shown(starter, steps, follow(starter, steps), left_out, count, file) {
+    was_shown(starter, steps, left_out, count, file, text)
+  }
+
+  if count > 0 {
+    gives_nothing_away(starter, steps, left_out, count - 1, file)
+  }
 }
