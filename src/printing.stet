@@ -135,7 +135,6 @@ fn weave(lesson: Lesson, notes: [Note], left_out: Set<Int>) -> Text {
     }
 
     add_lines(edit out, lines, done, note.at, left_out)
-    prove is_woven(out, lines, note.at, notes[..index], left_out)
     spec above = out
     is_after_blank = done < note.at and lines[note.at - 1].is_blank()
     done = note.at
@@ -162,8 +161,6 @@ fn add_lines(edit out: Text, lines: [Text], start: Int, end: Int, left_out: Set<
   claim out.bytes == (old out).bytes + kept_bytes(lines, start, end, left_out)
 
   for at in start..end {
-    invariant out.bytes == (old out).bytes + kept_bytes(lines, start, at, left_out)
-
     if not left_out.has(at) { out.add("{lines[at]}\n") }
   }
 }

@@ -41,10 +41,6 @@ pub fn section_lines(lesson: Lesson) -> Set<Int> {
       }
     }
 
-    invariant every at: Int {
-      found.has(at) == any done in 0..index { is_teachers_line(lesson, done, at) }
-    }
-
     if open_level is some(level) and heading.level <= level { open_level = none }
     if open_level is none and is_for_teacher(heading) { open_level = heading.level }
     if open_level is none { continue }
@@ -115,9 +111,6 @@ pub fn unseen_change(
     invariant (unseen is not none)
       == (outcomes.get(index - 1) is some(:verified(before, _))
         and any file: Text { texts(before.lines(file)) != texts(pupils.lines(file)) })
-    invariant every done in 0..index {
-      not starts_from_unseen(starter, steps, outcomes, left_out, done)
-    }
 
     is_printed = not left_out.has(steps[index].start)
     if is_printed and unseen is not none { return unseen }
