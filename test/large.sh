@@ -73,3 +73,16 @@ awk 'BEGIN { for (i = 1; i <= 20; i++) print "# Step\n```diff file=" i ".js\n+go
 "$PROGRAM" lesson.md --starter start --save saved > out
 diff -r -x '*.js' start saved/20
 [ "$(find saved -type f | wc -l)" -eq 4210 ]
+
+# Each of 50,000 steps is followed by a teacher's section, which makes a change and undoes it.
+awk 'BEGIN {
+  for (i = 1; i <= 50000; i++) {
+    print "# Step\n```diff\n" (i > 1 ? "-go(" i - 1 ")\n" : "") "+go(" i ")\n```"
+    print "## Teacher: secret\n```diff\n go(" i ")\n+secret()\n```"
+    print "### Undo the secret\n```diff\n-secret()\n```"
+  }
+}' > lesson.md
+
+"$PROGRAM" lesson.md --pupil > out
+[ "$(grep -c '^\*\*Checkpoint' out)" = 50000 ]
+[ "$(grep -c secret out)" = 0 ]
