@@ -79,6 +79,22 @@ The folder has to be new, and outside the starter folder. The one above it has t
 fails, the folders that were finished stay, and no numbered folder is left incomplete. `--save` can't
 be used with `--checkpoint`.
 
+## A pupil's copy
+
+    tmp/addup lesson.md --pupil
+
+This prints the lesson without the teacher's sections. One begins at a heading whose text begins with
+`Teacher:`, in any case, and runs up to the next heading of the same or a higher level, or else to
+the end. A heading underlined with `=` has level 1, and one underlined with `-` has level 2. Only the
+headings that can begin a step count. Line numbers in messages are still the original's.
+
+`--pupil` works with `--starter` and `--save`, but not with `--checkpoint`.
+
+A snippet in a teacher's section is still checked, but its step has no checkpoint or folder in the
+pupil's copy. If one of the pupil's steps comes after it, and would start from code that it changed,
+`--pupil` is refused: the pupil couldn't reach that step's checkpoint. Move the snippet out of the
+section, or label it `text` to make it an illustration.
+
 ## Limits
 
 - A snippet is applied even if it's indented as an example, or hidden by an attribute or a style
@@ -87,6 +103,8 @@ be used with `--checkpoint`.
   `diff python`.
 - A list of steps shares one checkpoint, even if its items begin like `1. ## One`. For a checkpoint
   after each, give each a heading on a line of its own.
+- Nothing is printed in place of a teacher's section. So keep a blank line above its heading if the
+  next one is underlined, and don't close a `<details>` in it that was opened above it.
 - The printed lesson isn't input, so edit and run the original. A lesson that already has printed
   checkpoints is refused, since they may be out of date.
 
@@ -107,15 +125,23 @@ Proved, for every program and lesson, of each call that returns:
 - Every line of a checkpoint's file came in that starter file, or is a `+` line for that file in
   that step or an earlier one.
 - A step is unverified exactly when an earlier one has a mismatch, and then has no checkpoint.
-- A note is made for every snippet that's found: a hint, a mismatch or an unverified mark, its own
-  or its step's. Each snippet after a mismatch gets such a mark. Putting the notes between the
-  lesson's lines, and indenting them, is only tested.
+- A note is made for every snippet that's found in a printed step: a hint, a mismatch or an
+  unverified mark, its own or its step's. Each such snippet after a mismatch gets such a mark.
+  Putting the notes between the lesson's lines, and indenting them, is only tested.
+- The text made for printing has every line that isn't left out, in order and as written, with other
+  text only where a note goes.
+- Given the lesson's headings, and which of them are the teacher's, the lines picked to be left out
+  are exactly those of the teacher's sections.
+- The check for `--pupil` fails exactly when a pupil's step would be tried on code other than the
+  pupil's last checkpoint, or the starter if there's none. If it passes, every line of a pupil's
+  checkpoint is one of that starter file's, or a `+` line for that file in one of the pupil's steps
+  so far. That the command then refuses, and at which line, is only tested.
 - Each snippet that applies has a list of edits, from which its hint is worded. Making them in order
   gives the next program, and takes typing just the added lines. Each edit's line number, the line
   above it, the lines that it deletes and whether it's at the end are true of the pupil's program.
-- A folder is saved only under the number of a verified step. The files gathered for a checkpoint
-  are those listed as named by then, each with exactly its lines, and the starter's others,
-  unchanged. Making that list, and writing the files to the disk, are only tested.
+- A folder is saved only under the number of a verified step that isn't left out. The files gathered
+  for a checkpoint are those listed as named by then, each with exactly its lines, and the starter's
+  others, unchanged. Making that list, and writing the files to the disk, are only tested.
 
 The proofs stop short of what's read, printed and written. These are only tested:
 
@@ -131,6 +157,9 @@ The proofs stop short of what's read, printed and written. These are only tested
   number, quoted line, indentation and "at the very end".
 - **Printing** the whole lesson, with its checkpoints and its marks, which the same model checks, for
   one file and for several. It checks what each step's folder should hold, too.
+- **The pupil's copy:** each heading's level, whether it's the teacher's, and leaving out the notes of
+  a teacher's step. The model checks the whole copy of generated lessons, and the simulated pupil
+  follows just that copy's hints.
 - **Saving,** by examples, with two runs at once, and with simulated kills, power cuts and disk
   failures. As the program runs, its limits in package.stet deny any write outside `--save`'s folder.
 - **Explanations of a mismatch,** reading the files, the options and exit codes, by examples.
