@@ -110,58 +110,75 @@ section, or label it `text` to make it an illustration.
 
 ## What's proved, and what's tested
 
-Proved, for every program and lesson, of each call that returns:
+These rules are proved for every lesson and starter. They take the lesson's headings and snippets as
+the command found them, and finding those is only tested. It isn't proved that the command never
+crashes.
 
-- A snippet that's found has just the lesson's lines between its fences, less a list's or a quote's
-  margin.
-- Each of its lines is read as its mark and then exactly its code, white space included. None is
+Following the snippets:
+
+- A snippet has just the lesson's lines between its fences, less a list's or a quote's margin.
+- Each of those lines is read as its mark and then exactly its code, white space included. None is
   dropped, and each `...` ends a part. Reading fails exactly when a line has no mark.
 - A snippet applies exactly when it has one place, its unchanged lines match nowhere else, and the
-  lines that it removes are there. It's refused for having no place or several only when that's so.
-- Applying it makes the marked changes at that place, and leaves every other line as it was.
+  lines that it removes are there.
+- Applying it makes the marked changes at that place, and leaves every other line and file as it was.
 - Each file of a checkpoint is whole: it's the starter's, after each of its own snippets so far, in
-  order. A snippet changes no other file. A mismatch is at the first snippet that has a line with no
-  mark, or doesn't fit its file as built by then.
+  order.
 - Every line of a checkpoint's file came in that starter file, or is a `+` line for that file in
   that step or an earlier one.
+- A mismatch is at the first snippet that doesn't apply, or has a line with no mark.
 - A step is unverified exactly when an earlier one has a mismatch, and then has no checkpoint.
-- A note is made for every snippet that's found in a printed step: a hint, a mismatch or an
-  unverified mark, its own or its step's. Each such snippet after a mismatch gets such a mark.
-  Putting the notes between the lesson's lines, and indenting them, is only tested.
-- The text made for printing has every line that isn't left out, in order and as written, with other
-  text only where a note goes.
-- Given the lesson's headings, and which of them are the teacher's, the lines picked to be left out
-  are exactly those of the teacher's sections.
-- The check for `--pupil` fails exactly when a pupil's step would be tried on code other than the
-  pupil's last checkpoint, or the starter if there's none. If it passes, every line of a pupil's
-  checkpoint is one of that starter file's, or a `+` line for that file in one of the pupil's steps
-  so far. That the command then refuses, and at which line, is only tested.
-- Each snippet that applies has a list of edits, from which its hint is worded. Making them in order
-  gives the next program, and takes typing just the added lines. Each edit's line number, the line
-  above it, the lines that it deletes and whether it's at the end are true of the pupil's program.
-- A folder is saved only under the number of a verified step that isn't left out. The files gathered
-  for a checkpoint are those listed as named by then, each with exactly its lines, and the starter's
-  others, unchanged. Making that list, and writing the files to the disk, are only tested.
+
+Hints and marks:
+
+- Each snippet in a printed step is given a hint, a mismatch or an unverified mark, its own or its
+  step's. After a mismatch, it's given an unverified mark.
+- A hint is worded from a list of edits. Making them in order gives the next program, and the pupil
+  types just the added lines. Each edit is right about its line number, the line above it, the lines
+  that it deletes and whether it's at the end.
+- Adding the hints, marks and checkpoints loses none of the lines picked for printing, and keeps
+  them in order and as written.
+
+The pupil's copy:
+
+- The lines picked to be left out are exactly those of the teacher's sections.
+- The check for `--pupil` fails exactly when a pupil's step would start from code other than the
+  pupil's last checkpoint, or the starter if there's none.
+- If that check passes, every line of code in a pupil's checkpoint came in that starter file, or is a
+  `+` line for that file in one of the pupil's steps so far. But the checkpoint also shows any file
+  that a teacher's snippet has named by then.
+
+Saving:
+
+- A folder is saved only under the number of a verified step that isn't left out.
+- Given a checkpoint and the list of files named so far, the files gathered for saving are those,
+  each with exactly the checkpoint's lines, and the starter's others, unchanged.
 
 The proofs stop short of what's read, printed and written. These are only tested:
 
 - **Finding the steps and snippets in the Markdown,** with their fences and margins, and so whether
   the pupil sees a snippet. Lessons are generated from known headings, snippets, illustrations and
   HTML, in nested lists and quotes. Some are compared with a slow model that tries every place. No
-  test compares them with a Markdown renderer.
+  test compares them with a Markdown renderer, and REVIEWS.md lists headings that are misread.
 - **Refusing an unclear label or a printed checkpoint.** Labels are generated from known words, and
   each lesson that's printed for the model is read a second time.
 - **Names.** Which file a snippet is for, and which names are refused, by examples. Clashes are
   compared with the rule as written, on every short list of some awkward names.
 - **The words of a hint.** A simulated pupil follows them on the model's lessons, and checks each
   number, quoted line, indentation and "at the very end".
-- **Printing** the whole lesson, with its checkpoints and its marks, which the same model checks, for
-  one file and for several. It checks what each step's folder should hold, too.
-- **The pupil's copy:** each heading's level, whether it's the teacher's, and leaving out the notes of
-  a teacher's step. The model checks the whole copy of generated lessons, and the simulated pupil
-  follows just that copy's hints.
-- **Saving,** by examples, with two runs at once, and with simulated kills, power cuts and disk
-  failures. As the program runs, its limits in package.stet deny any write outside `--save`'s folder.
-- **Explanations of a mismatch,** reading the files, the options and exit codes, by examples.
+- **Printing:** that every line is picked without `--pupil`, that each hint, mark and checkpoint is in
+  its place, and that a printed checkpoint shows its step's files. The same model checks whole
+  lessons, of one file and of several.
+- **The pupil's copy:** each heading's level, whether it's the teacher's, leaving out a teacher's
+  hints and checkpoints, and refusing the lesson when the check fails. The model checks the whole
+  copy of generated lessons, and the simulated pupil follows just that copy's hints. A misread heading
+  can leave the teacher's notes in, so read the copy before you give it out.
+- **Saving:** that every verified step that's printed gets a folder, that it holds that step's
+  checkpoint and all the files named so far, and writing it to the disk. These are tried by examples,
+  with two runs at once, and with simulated kills, power cuts and disk failures. The model checks
+  which files are gathered. As the program runs, its limits in package.stet deny any write outside
+  `--save`'s folder.
+- **Explanations of a mismatch,** what `--checkpoint` prints, reading the files, the options and exit
+  codes, by examples.
 
 Indexes and arithmetic are checked at run time where they aren't proved.
