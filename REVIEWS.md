@@ -91,3 +91,90 @@ A saved folder may not run:
 
 - A starter's script loses its permission to run, a file's CRLF line ends become LF once a snippet
   names it, and files such as `.env` are left out.
+
+## 2027-01-08, a second look, of commit 567356e
+
+The code is the same as above, so those findings stand. I found four more bugs. The first two give a
+wrong answer with exit code 0, but need unusual HTML. The third is the likeliest to be met. `\n` and
+`SNIPPET` are as above.
+
+### What I tried
+
+- 5,000 random lessons with HTML, lists and quotes, against rustdoc's Markdown renderer: is each
+  snippet that it shows applied, and does it still show the snippets, hints and checkpoints in the
+  printed lesson? One skipped a snippet, which led to bug 1. I tried 2 and 4 by hand.
+- About 4,000 working lessons in which an early line was then deleted, changed, indented or added,
+  to see whether the mismatch's explanation is true. That showed bug 3. Every "It expects" message
+  had the right line numbers, and nothing panicked.
+- Odd spellings of the options and of `--save`'s folder, pipes as input, a closed output, starters
+  in other encodings or with odd line ends, Windows' reserved names, and saving with a low limit on
+  file size or open files. Nothing was wrong.
+- A 50 MB lesson with an inline picture, a snippet of 50,000 parts, and a near miss in a
+  10,000-row tile map. Each took under a second.
+
+### Bugs
+
+**1. A row of `~` in a block of HTML hides everything up to the next such row.** `DIVIDER` stands
+for `<p align="center">\n~~~~~~~~\n</p>`.
+
+    SNIPPET\n\nDIVIDER\n\n```diff\n a\n+b\n```\n\nDIVIDER\n
+
+`--checkpoint 1` should print `a` and `b`. In CommonMark the rows are text, and the pupil sees both
+snippets. NOTES.md makes an exception below a tag only for a snippet or a `#` heading. The program
+printed just `a`. In the printed lesson the second snippet has no hint or mark, against rules 3, 7
+and 8. With `## Teacher: answer\n\nIt prints 42.` in that snippet's place, `--pupil` printed the
+answer. With only one divider, the lesson is refused for a code block that's "never closed".
+
+**2. A `#` line in the middle of a block of HTML ends a teacher's section.**
+
+    SNIPPET\n## Teacher: answer\n\n<div><code>\nlives = 3\n# lose a life\nlives -= 1\n</code></div>\n\nIt prints 2.\n
+
+With `--pupil`, everything from `## Teacher:` on should be left out. The comment is no heading in
+CommonMark, and it isn't "right below an HTML tag", which is the exception in NOTES.md. The program
+printed everything from `# lose a life` on. As with the first review's bugs, mending this would
+renumber some lessons' checkpoints.
+
+**3. A mismatch is explained falsely when a snippet with `...` removes a line that's already gone.**
+That happens when an author deletes the line from an early step, and forgets the later one. With the
+starter `start()\ndraw()\n`, both of these should say that `wait()` isn't there to remove:
+
+    ```diff\n start()\n...\n-wait()\n draw()\n```\n
+    ```diff\n start()\n-wait()\n...\n draw()\n```\n
+
+Each is rightly a mismatch, but the program said, in turn:
+
+> The code that starts at `wait()` (lesson line 4) is at line 1 of the program, which isn't below
+> the code before the `...`.
+
+> The code that starts at `draw()` (lesson line 5) is at line 2 of the program, which isn't below
+> the code before the `...`.
+
+Line 1 is `start()`, and `wait()` is nowhere in the program. And `draw()` is below `start()`. So the
+author is sent to reorder parts that are in the right order.
+
+**4. A checkpoint in a list can turn the next step's text into code.**
+
+    SNIPPET\n\n1. Next\n\n   ## Two\n\n    Add this.\n\n    ```diff\n     a\n    +b\n    ```\n
+
+The item has a heading on a line of its own, as README.md advises. Rendered, the original shows a
+sentence and a snippet, and so should the printed lesson. But checkpoint 1 is printed at the left
+edge, between `1. Next` and `## Two`, and ends the list. The sentence, the snippet with its fences,
+and the hint with its `> **Where:**` are then shown as one block of code.
+
+### For the owner to decide
+
+These break no rule, but could hurt. I saw each one.
+
+- `# Teacher: overview` above steps headed `##` takes the whole lesson with it. `--pupil --save`
+  then printed nothing, made an empty folder and exited with 0.
+- If a step is folded, as in `<details>\n<summary>Challenge</summary>\n\n## Next`, the previous
+  step's checkpoint is printed inside the folded box. A pupil who skips the challenge won't see it.
+- A no-break space looks like a space, but isn't one. Before `Teacher:`, it keeps the section in the
+  pupil's copy. In code, it gives "It expects `x = 1` …, but line 1 of the program is `x = 1`".
+- If an early step's Python placeholder `...` becomes `pass`, a later snippet of `-    ...` and its
+  new lines is told to "move `...` to the left edge". Doing so gives another mismatch.
+- The closest place in an explanation is a guess, and may blame a line that's right. With bug 3's
+  starter, ` start()\n-wait()\n draw()` is told that `start()` "would be above the top".
+- `diff file = b.js` names no file, like `File=b.js` above, and can give the checkpoint the language
+  `file`.
+- A starter from a pipe is saved under the pipe's name, such as `63` or `stdin`.
