@@ -2,11 +2,7 @@
 
 ## Open questions about the spec
 
-- **What should `--pupil` do with a snippet in a teacher's section, such as an answer?** Leaving it
-  out and printing the rest as usual could give the pupil a checkpoint with code that they were never
-  shown, against rules 2, 3 and 5. So the lesson is refused if a pupil's step builds on such a change,
-  and is otherwise printed. The other way is not to apply those snippets, but then the pupil's
-  checkpoints would differ from the teacher's.
+None.
 
 ## Rules that must always hold
 
