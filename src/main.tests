@@ -1245,3 +1245,29 @@ test "a mismatch in a teacher's section is reported, and later steps are unverif
     expect run_command("lesson.md --pupil") == CommandResult { exit_code: 1, stdout, stderr }
   })
 }
+
+test "a teacher's heading may be bold or in italics" with scenarios {
+  lesson = """
+    # Cats
+
+    ```diff
+    +a
+    ```
+
+    ## **Teacher:** answer
+
+    It prints 42.
+
+    ## **Teachers** and cats
+
+    Who is in charge?
+
+    ## _Teacher_: timing
+
+    Five minutes.
+
+    """
+
+  stdout = printed_a.replace("One", "Cats") + "## **Teachers** and cats\n\nWho is in charge?\n\n"
+  expect_pupils_copy(lesson, stdout)
+}
