@@ -33,6 +33,22 @@ test "a teacher's heading may be in any case" {
   expect kept("#{each(" TEACHER:", " teacher:aims", "\t  TeAcHeR: aims #")}\na") == ""
 }
 
+test "no `*` or `_`, wherever it is, changes whose section a heading begins" (
+  marks: List<(u8, Bool)>,
+) {
+  titles = [("Teacher: a", true), ("TEACHER:", true), ("Teachers: a", false), ("A teacher:", false)]
+  for (plain, is_teachers) in titles {
+    var title = copy plain
+    for (at, is_star) in marks {
+      title.insert(Int(at) % (title.size + 1), if is_star { "*" } else { "_" })
+    }
+
+    for text in ["## {title}\nb", "{title}\n===\nb"] {
+      expect kept(text) == if is_teachers { "" } else { text }
+    }
+  }
+}
+
 test "other words begin no section" {
   heading = each("# Teachers: a", "# Teacher", "# Teacher : a", "# A teacher: b", "# *Teacher:*")
   expect kept("{heading}\na") == "{heading}\na"
