@@ -86,8 +86,8 @@ None.
   isn't, no program is printed, and the exit code is 1.
 - A mismatch is also reported on standard error, with the line where its snippet begins.
 - Hints and marks that are already in a lesson are kept as its text, and aren't checked.
-- A teacher's heading begins with `Teacher:` as it's written, so `## **Teacher:** aims` isn't one. An
-  underlined heading's text begins on the first line of its paragraph.
+- White space after a heading's first `*` or `_` is ignored too, so `## * Teacher:` is a teacher's.
+- An underlined heading's text begins on the first line of its paragraph.
 - The pupil's copy is the usual printed lesson with the teacher's sections cut out. So the blank line
   below a checkpoint stays, even if only a teacher's section follows it.
 - A teacher's snippets are checked and applied with `--pupil` too, and a mismatch in one is reported

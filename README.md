@@ -84,9 +84,10 @@ be used with `--checkpoint`.
     tmp/addup lesson.md --pupil
 
 This prints the lesson without the teacher's sections. One begins at a heading whose text begins with
-`Teacher:`, in any case, and runs up to the next heading of the same or a higher level, or else to
-the end. A heading underlined with `=` has level 1, and one underlined with `-` has level 2. Only the
-headings that can begin a step count. Line numbers in messages are still the original's.
+`Teacher:`, in any case and ignoring every `*` and `_`. It runs up to the next heading of the same or
+a higher level, or else to the end. A heading underlined with `=` has level 1, and one underlined
+with `-` has level 2. Only the headings that can begin a step count. Line numbers in messages are
+still the original's.
 
 `--pupil` works with `--starter` and `--save`, but not with `--checkpoint`.
 

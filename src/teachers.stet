@@ -5,7 +5,10 @@ import ./following { Outcome, follow, step_shows }
 import ./lessons { Heading, Lesson, Step }
 import ./snippets { Line, Program }
 
-fn is_for_teacher(heading: Heading) -> Bool { heading.title.lower_ascii().starts_with("teacher:") }
+fn is_for_teacher(heading: Heading) -> Bool {
+  plain = heading.title.replace("*", "").replace("_", "")
+  plain.trim_start().lower_ascii().starts_with("teacher:")
+}
 
 // Whether the heading at `first` begins a teacher's section that no heading before `end` ends.
 spec fn is_open(headings: [Heading], first: Int, end: Int) -> Bool {

@@ -50,7 +50,7 @@ test "no `*` or `_`, wherever it is, changes whose section a heading begins" (
 }
 
 test "other words begin no section" {
-  heading = each("# Teachers: a", "# Teacher", "# Teacher : a", "# A teacher: b", "# *Teacher:*")
+  heading = each("# Teachers: a", "# Teacher", "# Teacher : a", "# A teacher: b", "# `Teacher:`")
   expect kept("{heading}\na") == "{heading}\na"
   expect kept("Ask your\nteacher: why?\n---") == "Ask your\nteacher: why?\n---"
 }
