@@ -1271,3 +1271,90 @@ test "a teacher's heading may be bold or in italics" with scenarios {
   stdout = printed_a.replace("One", "Cats") + "## **Teachers** and cats\n\nWho is in charge?\n\n"
   expect_pupils_copy(lesson, stdout)
 }
+
+test "a checkpoint and an unverified mark are indented like a heading in a list" with scenarios {
+  lesson = """
+    ## One
+
+    ```diff
+    +a
+    ```
+
+    1. Next
+
+       ## Two
+
+        Change this.
+
+        ```diff
+        -a
+        +b
+        oops
+        ```
+
+    2. Last
+
+       ## Three
+
+        Add this.
+
+        ```diff
+         a
+        +b
+        ```
+
+    """
+
+  stdout = """
+    ## One
+
+    ```diff
+    +a
+    ```
+
+    > **Where:** Add 1 new line to your empty file.
+
+    1. Next
+
+       **Checkpoint 1.** Your whole program should now look like this:
+
+       ```
+       a
+       ```
+
+       ## Two
+
+        Change this.
+
+        ```diff
+        -a
+        +b
+        oops
+        ```
+
+        > **Mismatch:** There's no mark on `oops` (lesson line 16). Begin it with `+`, `-` or a space, or write `...` alone.
+
+    2. Last
+
+       ## Three
+
+       > **Unverified:** an earlier step has a mismatch, so this one wasn't checked.
+
+        Add this.
+
+        ```diff
+         a
+        +b
+        ```
+
+    """
+
+  with_files(lesson, "", () => {
+    outcome = run_command("lesson.md")
+    expect (outcome.exit_code, outcome.stdout) == (1, stdout)
+    expect outcome.stderr.starts_with("addup: lesson.md:13: ")
+
+    write_file("printed.md", stdout)
+    expect run_command("printed.md") == refusal("printed.md:11: {already_printed}")
+  })
+}
