@@ -149,17 +149,19 @@ table Sentence | is_printed: Bool | text: Str {
   empty        | true             | "**Checkpoint N.** Your program should now be empty."
   spaced       | true             | "**Checkpoint N.** Your program should now be empty. \t"
   huge         | true             | "**Checkpoint 99999999999999999999N.** Your program should now be empty."
+  indented     | true             | "    **Checkpoint N.** Your program should now be empty."
+  tabbed       | true             | " \t**Checkpoint N.** Your program should now be empty."
   own          | false            | "**Checkpoint N.** Show your teacher."
   longer       | false            | "**Checkpoint N.** Your program should now be empty. Is it?"
   mentioned    | false            | "It says **Checkpoint N.** Your program should now be empty."
   quoted       | false            | "> **Checkpoint N.** Your program should now be empty."
-  indented     | false            | "    **Checkpoint N.** Your program should now be empty."
   unnumbered   | false            | "**Checkpoint .** Your program should now be empty."
   lettered     | false            | "**Checkpoint Nb.** Your program should now be empty."
   untitled     | false            | "Your whole program should now look like this:"
 }
 
-// Two lines that don't hide a line of text right below them.
+// Two lines that don't hide a line of text right below them, if it's at the left edge. An indented
+// line is inside the last two's code block or comment.
 table Above      | text: Str {
   blank          | "Run it.\n"
   quote          | "> Run\n> it."
@@ -181,6 +183,7 @@ fn Block.effect(self) -> Effect {
   match self {
     :snippet(_) => :applied
     :labelled(info, _) => info.effect()
+    :sentence(:indented | :tabbed, :open_in_list | :indented_start) => :ignored
     :sentence(sentence, _) => if sentence.is_printed { :refused } else { :ignored }
     :heading(_) | :aside(_, _) => :ignored
   }

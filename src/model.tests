@@ -71,10 +71,25 @@ table Aside         | text: Str {
 
 const decoy = "# Decoy\n```diff\n+decoy()\n```"
 
+// Where a step's heading is, and the margin that keeps a note there too.
+table Place | above: Str            | indent: Str | margin: Str {
+  page      | ""                    | ""          | ""
+  shifted   | "***\n\n"             | "  "        | ""
+  dash      | "- Next\n\n"          | "  "        | "  "
+  further   | "- Next\n\n"          | "   "       | "   "
+  outer     | "1. Next\n   - a\n\n" | "   "       | "   "
+  past_list | "1. Next\n\n"         | "  "        | ""
+}
+
+fn Place.wrap(self, note: Str) -> Text {
+  note.lines().map(line => if line.is_empty() { "\n" } else { "{@margin}{line}\n" }).join("")
+}
+
 data Draft {
   start: u8,
   moves: List<Move>,
   begins_step: Bool,
+  place: Place,
   asides: List<(Aside, Container)>,
   container: Container,
   fence: Fence,
@@ -178,9 +193,16 @@ fn write_lesson(starter: [Text], drafts: [Draft], is_careful: Bool) -> Example {
   var mismatch_step: Int? = none
   for index, draft in drafts {
     if index == 0 or draft.begins_step {
+      example.write(draft.place.above)
+      if is_verified and step > 0 {
+        example.expected.add("{draft.place.wrap(model_checkpoint(step, program))}\n")
+      }
+
       step += 1
-      example.write("# Step {step}\n")
-      if not is_verified { example.expect_note("Unverified", :page) }
+      example.write("{draft.place.indent}# Step {step}\n")
+      if not is_verified {
+        example.expected.add(draft.place.wrap("\n> **Unverified:**\n\n"))
+      }
     }
 
     for (aside, container) in draft.asides.first_items(3) {
@@ -204,13 +226,9 @@ fn write_lesson(starter: [Text], drafts: [Draft], is_careful: Bool) -> Example {
     }
 
     example.write("{draft.container.margin}Try it.\n\n")
-    is_last = index + 1 == drafts.size
-    if is_verified and (is_last or drafts[index + 1].begins_step) {
-      example.expected.add(model_checkpoint(step, program))
-      if not is_last { example.expected.add("\n") }
-    }
   }
 
+  if is_verified and step > 0 { example.expected.add(model_checkpoint(step, program)) }
   example
 }
 
@@ -542,6 +560,7 @@ test "no aside adds a snippet or hides one, in any list or quote" {
           start: 0,
           moves: [:keep, :add(:indented)],
           begins_step: false,
+          place: :page,
           asides: [(aside, around_aside)],
           container,
           fence: :backticks,
