@@ -21,6 +21,7 @@ None.
 11. Saving never overwrites anything, or writes a file outside DIR.
 12. A refusal prints nothing but its reason, and writes nothing.
 13. Without `--pupil`, a teacher's section is like any other.
+14. Printed checkpoints are refused as input, wherever the command put them.
 
 ## Other rules
 
@@ -75,10 +76,12 @@ None.
   comment or one of those elements that never ends, or a snippet's line that's outside its block's
   indentation.
 - So is a lesson that has, as a whole line, either sentence with which the command introduces a
-  checkpoint, with any number. White space after it makes no difference, but a line that's indented
-  or quoted, or has other words, is ordinary text.
-- Otherwise a label or a checkpoint's sentence doesn't count inside a code block, or in the HTML
-  where snippets are skipped.
+  checkpoint, with any number. White space around it makes no difference, but a line that's quoted,
+  or has other words, is ordinary text.
+- Otherwise a label or a checkpoint's sentence doesn't count inside a fenced code block, or in the
+  HTML where snippets are skipped.
+- Where a heading is in a list's item, the checkpoint above it and any unverified mark below it have
+  its indentation, even if `--pupil` cuts the heading. Empty lines stay empty.
 - Of several lines to refuse, the first is reported, even with `--checkpoint`. Reading stops there,
   so a name below it doesn't make the first snippet's name missing.
 - A hint's line numbers are those that the pupil sees after making the changes above it.

@@ -83,9 +83,9 @@ pub fn folder(
 
 const digits = ascii_set("0123456789")
 
-// Whether a line is one with which `markdown` begins, apart from white space at its end.
+// Whether a line is one with which `markdown` begins, apart from white space around it.
 pub fn is_introduction(line: Str) -> Bool {
-  rest = line.trim_end().strip_prefix(before_number) else return false
+  rest = line.trim().strip_prefix(before_number) else return false
   number_size = rest.skip(0, digits)
   ending = rest[number_size..]
   number_size > 0 and (ending == empty_ending or ending == whole_ending)

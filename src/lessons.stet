@@ -20,11 +20,20 @@ pub data Snippet {
 pub fn Snippet.has_changes(self) -> Bool { @lines.any(line => line.text.get(0) is some('+' | '-')) }
 
 // The lines from a heading up to the next. Only those before the first heading have no title.
-// `body` is the first line below the heading.
-pub data Step { title: Text?, snippets: List<Snippet> = [], start: Int, body: Int, end: Int }
+// `margin` is the heading's, and `body` is the first line below it.
+pub data Step {
+  title: Text?,
+  margin: Text = "",
+  snippets: List<Snippet> = [],
+  start: Int,
+  body: Int,
+  end: Int,
+  next: Heading? = none,
+}
 
-// `start` is the heading's first line. The highest level is 1.
-pub data Heading { title: Text, level: Int, start: Int }
+// `start` is the heading's first line. The highest level is 1. The margin is its indentation, if
+// it's in a list's item.
+pub data Heading { title: Text, level: Int, start: Int, margin: Text }
 
 // Every step has a snippet. The sections that have none are only in `lines` and `headings`.
 pub data Lesson { lines: List<Text>, headings: List<Heading>, steps: List<Step> }
@@ -126,9 +135,12 @@ pub fn parse(text: Str, starter_names: [Text] = []) -> Lesson {
     } else {
       at += 1
       if kind is :heading(title, level, size) {
-        headings.push(Heading { title, level, start: at - size })
-        steps.push(Step { ..step, end: at - size })
-        step = Step { title, start: at - size, body: at, end: lines.size }
+        start = at - size
+        margin = reader.item_margin(lines[start])
+        heading = Heading { title, level, start, margin }
+        headings.push(heading)
+        steps.push(Step { ..step, end: start, next: heading })
+        step = Step { title, margin, start, body: at, end: lines.size }
       }
     }
   }

@@ -3,6 +3,7 @@
 // It keeps to CommonMark, except that a fence counts however far it's indented, as it does for
 // publishers that indent their tips and tabs. So indented code is a container too.
 import ./raw_html { OpenSpan }
+import ./wording { indent_of }
 
 type Container = quote | item(width: Int) | indent
 
@@ -78,6 +79,11 @@ fn plain_kind(written: Str) -> LineKind {
 pub fn Reader.is_indented(self) -> Bool { @containers.has(:indent) }
 
 pub fn Reader.is_nested(self) -> Bool { not @containers.is_empty() }
+
+// Returns the indentation of the line that was just read, if it's in a list's item, and else "".
+pub fn Reader.item_margin(self, written: Str) -> Text {
+  if @containers.any(container => container is :item(_)) { indent_of(written) } else { "" }
+}
 
 // Returns a line without the margins of the open containers, or none if it ends one of them.
 pub fn Reader.inside(self, written: Str) -> Text? {

@@ -85,6 +85,8 @@ fn Place.wrap(self, note: Str) -> Text {
   note.lines().map(line => if line.is_empty() { "\n" } else { "{@margin}{line}\n" }).join("")
 }
 
+const unverified_mark = "\n> **Unverified:**\n\n"
+
 data Draft {
   start: u8,
   moves: List<Move>,
@@ -200,9 +202,7 @@ fn write_lesson(starter: [Text], drafts: [Draft], is_careful: Bool) -> Example {
 
       step += 1
       example.write("{draft.place.indent}# Step {step}\n")
-      if not is_verified {
-        example.expected.add(draft.place.wrap("\n> **Unverified:**\n\n"))
-      }
+      if not is_verified { example.expected.add(draft.place.wrap(unverified_mark)) }
     }
 
     for (aside, container) in draft.asides.first_items(3) {
@@ -440,6 +440,13 @@ table Title | text: Str         | is_teachers: Bool {
 
 data Section { rank: Rank, title: Title, aside: Aside, draft: Draft? }
 
+// The third rank is indented as far as the text after a bullet, so it goes on with such an item.
+fn place_of(sections: [Section], index: Int) -> Place {
+  above = sections.get(index - 1)?.draft else return :page
+  is_in_item = sections.get(index)?.rank == :third and above.container is :dash | :plus
+  if is_in_item { :dash } else { :page }
+}
+
 fn is_cut(sections: [Section], index: Int) -> Bool {
   for first, top in sections[..index + 1] {
     is_over = sections[first + 1..index + 1].any(next => next.rank.level <= top.rank.level)
@@ -462,7 +469,10 @@ fn write_pupils_lesson(
     is_printed = not is_cut(sections, index)
     var part = Example {}
     part.write("{section.rank.text.replace("TITLE", section.title.text)}\n")
-    if section.draft is not none and not fits { part.expect_note("Unverified", :page) }
+    if section.draft is not none and not fits {
+      part.expected.add(place_of(sections, index).wrap(unverified_mark))
+    }
+
     part.write("{section.aside.text.replace("DECOY", "# Teacher: decoy\n{decoy}")}\n\n")
     if section.draft is some(draft) {
       step += 1
@@ -482,7 +492,7 @@ fn write_pupils_lesson(
 
       part.write("{draft.container.margin}Try it.\n\n")
       if fits {
-        part.expected.add(model_checkpoint(step, program))
+        part.expected.add(place_of(sections, index + 1).wrap(model_checkpoint(step, program)))
         if index + 1 < sections.size { part.expected.add("\n") }
         if is_printed { built.push(program) }
       }

@@ -68,14 +68,14 @@ fn notes_for(
   match outcome {
     :verified(program, hints) => {
       text = checkpoints.markdown(number, program, files, starter_names)
-      hint_notes(step, hints) + [Note { at: step.end, text }]
+      hint_notes(step, hints) + [Note { at: step.end, text, margin: step.next?.margin else "" }]
     }
     :stopped(stop) => {
       text = "> **Mismatch:** {explaining.explain(stop)}"
       later = step.snippets[stop.snippet + 1..].map(snippet => below(snippet, unverified_snippet))
       hint_notes(step, stop.hints) + [below(step.snippets[stop.snippet], text)] + later
     }
-    :unverified => [Note { at: step.body, text: unverified_step }]
+    :unverified => [Note { at: step.body, text: unverified_step, margin: step.margin }]
   }
 }
 
@@ -141,7 +141,10 @@ fn weave(lesson: Lesson, notes: [Note], left_out: Set<Int>) -> Text {
 
     blank = note.margin.trim_end()
     if not is_after_blank { out.add("{blank}\n") }
-    for line in note.text.split('\n') { out.add("{note.margin}{line}\n") }
+    for line in note.text.split('\n') {
+      margin = if line.is_empty() { blank } else { note.margin[..] }
+      out.add("{margin}{line}\n")
+    }
 
     is_before_note = notes.get(index + 1)?.at == done
     if not is_before_note
