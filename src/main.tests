@@ -1358,3 +1358,76 @@ test "a checkpoint and an unverified mark are indented like a heading in a list"
     expect run_command("printed.md") == refusal("printed.md:11: {already_printed}")
   })
 }
+
+test "a heading counts in a list's tenth item, and not in indented code" with scenarios {
+  lesson = """
+    9. First
+
+       ## Nine
+
+       ```diff
+       +a
+       ```
+
+    10. Next
+
+        ## Ten
+
+        ```diff
+         a
+        +b
+        ```
+
+        ## Teacher: answer
+
+        It prints 42.
+
+    ## Comments
+
+        # Teacher: this is only code
+
+    """
+
+  stdout = """
+    9. First
+
+       ## Nine
+
+       ```diff
+       +a
+       ```
+
+       > **Where:** Add 1 new line to your empty file.
+
+    10. Next
+
+        **Checkpoint 1.** Your whole program should now look like this:
+
+        ```
+        a
+        ```
+
+        ## Ten
+
+        ```diff
+         a
+        +b
+        ```
+
+        > **Where:** Add 1 new line at the very end, below line 1 (`a`).
+
+        **Checkpoint 2.** Your whole program should now look like this:
+
+        ```
+        a
+        b
+        ```
+
+    ## Comments
+
+        # Teacher: this is only code
+
+    """
+
+  expect_pupils_copy(lesson, stdout)
+}
