@@ -299,3 +299,43 @@ test "no two asides hide the snippet between them, however they're laid out" {
     }
   }
 }
+
+// Ways to place a `#` line, and whether CommonMark shows it as a heading on a line of its own.
+table Hash        | is_shown: Bool | text: Str {
+  alone           | true           | "# Step"
+  below_text      | true           | "Run it.\n#\tStep"
+  below_code      | true           | "```\n```\n# Step"
+  below_list      | true           | "-   a\n# Step"
+  below_quote     | true           | "> a\n# Step"
+  in_item         | true           | "10. a\n    # Step"
+  far_in_item     | true           | "- a\n\n     # Step"
+  below_bullet    | true           | "10.\n    # Step"
+  in_first_item   | true           | "Text\n1. a\n    # Step"
+  in_later_item   | true           | "9. a\n10. b\n    # Step"
+  below_lazy_line | true           | "10. a\nb\n    # Step"
+  below_odd_text  | true           | "10. a\n        - b\n        # c\nd\n    # Step"
+  after_bullet    | false          | "10. a\n11. # Step"
+  in_code         | false          | "    # Step"
+  in_items_code   | false          | "- a\n\n      # Step"
+  in_coded_item   | false          | "    - a\n\n      # Step"
+  in_text         | false          | "Text\n    # Step"
+  in_html         | false          | "10. <div>\n    a\n    # Step"
+  short_of_item   | false          | "100. a\n\n    # Step"
+  past_empty_item | false          | "10.\n\n    # Step"
+  number_in_text  | false          | "Text\n10. a\n\n    # Step"
+  bullet_in_text  | false          | "Text\n*\n    # Step"
+  long_number     | false          | "1234567890. a\n\n            # Step"
+}
+
+test "a `#` heading counts wherever CommonMark shows it, unless it's in a quote" (
+  nests: List<Nest>,
+  spelling: Spelling,
+) {
+  layout = Layout { nests, spelling, last_spelling: spelling }
+  is_quoted = nests.first_items(3).has(:quote)
+  for hash in Hash.all {
+    titles = lessons.parse(layout.wrap(hash.text)).headings.map(heading => heading.title)
+    expect (hash, titles.join(","))
+      == (hash, if hash.is_shown and not is_quoted { "Step" } else { "" })
+  }
+}

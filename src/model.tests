@@ -78,6 +78,9 @@ table Place | above: Str            | indent: Str | margin: Str {
   dash      | "- Next\n\n"          | "  "        | "  "
   further   | "- Next\n\n"          | "   "       | "   "
   outer     | "1. Next\n   - a\n\n" | "   "       | "   "
+  tenth     | "10. Next\n\n"        | "    "      | "    "
+  tabbed    | "1. Next\n\n"         | "\t"        | "\t"
+  inner     | "1. Next\n   - a\n\n" | " \t  "     | " \t  "
   past_list | "1. Next\n\n"         | "  "        | ""
 }
 
