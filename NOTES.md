@@ -31,8 +31,10 @@ None.
 - Added lines with nothing beside them are refused, even after a `...`, unless they have only one
   place, as in an empty program.
 - Lessons are Markdown, read as CommonMark, except that a snippet counts however far it's indented,
-  and a snippet or a `#` heading counts right below an HTML tag.
-- A heading after a bullet or a `>` begins no step, and nor does an underlined heading in a list.
+  and in a block of HTML. So does a `#` heading in such a block, if it's indented by at most three
+  spaces.
+- A heading after a bullet or a `>` begins no step, and nor does an underlined heading in a list. A
+  `#` heading on its own line in a list's item counts whenever CommonMark shows it, with tabs too.
 - A name is a word of a snippet's opening line that begins with `file=`, in lower case. White space
   separates words, even in quotes. The language is read as if that word weren't there, so it may
   come before or after it.

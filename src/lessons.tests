@@ -177,6 +177,11 @@ test "a heading after a bullet or a quote's mark begins no step" {
   expect outline("# One\n```diff\n+a\n```\n{heading}\n\n```diff\n+b\n```") == "One: +a | +b"
 }
 
+test "a list that CommonMark takes for a paragraph keeps its snippets, and is no heading" {
+  expect outline("# One\nText\n2. ```diff\n   +a\n   ```") == "One: +a"
+  expect outline("# One\nText\n{each("2. a", "    - a")}\n---\n```diff\n+a\n```") == "One: +a"
+}
+
 test "a quoted snippet keeps the margin of its opening fence" {
   expect outline(">```diff\n> +a\n> ```") == "untitled:  +a"
   expect parse("> ```diff\n>+a\n> ```") fails Unreadable { flaw: :outside_margin, line_number: 2 }

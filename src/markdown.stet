@@ -8,7 +8,7 @@ import ./wording { indent_of }
 type Container = quote | item(width: Int) | indent
 
 // The block that the next line may go on with.
-type Open = nothing | paragraph(lines: List<Text>) | html
+type Open = nothing | empty_item | paragraph(lines: List<Text>) | html
 
 pub type Reader { containers: List<Container>, open: Open }
 
@@ -21,25 +21,36 @@ pub type LineKind =
   | span(OpenSpan)
   | other
 
+const blanks = ascii_set(" \t")
+
 pub fn Reader.new() -> Reader { Reader { containers: [], open: :nothing } }
 
 // Takes the next line that's outside any code block, comment or other span of HTML.
 pub fn Reader.read(edit self, written: Str, line_number: Int) -> LineKind {
   line = with_spaces(written)
   (kept, start) = continued(@containers, line)
-  (opened, content) = open_containers(line[start..])
+  rest = line[start..]
+  (opened, content) = open_containers(rest)
   fence = opening_fence(content)
   is_inside = kept == @containers.size
 
   // Many publishers show a code block or a heading that's right below a tag.
-  is_in_html = @open is :html and is_inside and start < line.size
+  is_in_html = @open is :html and is_inside and not rest.is_empty()
   if is_in_html and fence is none { return html_kind(written, line_number) }
 
-  if is_inside and is_underline(line[start..]) and @open is :paragraph(lines) {
+  // A blank line ends an item that has nothing in it yet.
+  if is_inside and rest.is_empty() and @open is :empty_item {
+    @containers.truncate(kept - 1)
+    @open = :nothing
+    return :other
+  }
+
+  if is_inside and is_underline(rest) and @open is :paragraph(lines) {
     level = if line.ends_with("=") { 1 } else { 2 }
     heading = LineKind.heading(lines.join(" "), level, lines.size + 1)
+    looks_like_list = lines.any(text => bullet_width(text) is not none)
     @open = :nothing
-    return if @is_nested() { :other } else { heading }
+    return if @is_nested() or looks_like_list { :other } else { heading }
   }
 
   follows_text = @open is :paragraph(_) and opened.all(container => container is :indent)
@@ -47,9 +58,19 @@ pub fn Reader.read(edit self, written: Str, line_number: Int) -> LineKind {
   begins_span = raw_html.begins_span(content)
   is_text = is_plain_text(content) and not begins_html and not begins_span
 
+  // Marks that can't interrupt a paragraph neither begin a list's item nor end one.
+  has_idle_marks = fence is none
+    and not begins_html
+    and not begins_span
+    and if opened.first() is some(:indent) {
+      @is_nested()
+    } else {
+      is_inside and is_idle_bullet(rest)
+    }
+
   // A paragraph's later lines needn't have its margin.
-  if is_text and follows_text and edit @open is :paragraph(lines) {
-    lines.push(content)
+  if (is_text and follows_text or has_idle_marks) and edit @open is :paragraph(lines) {
+    lines.push(rest.trim_start())
     return :other
   }
 
@@ -59,12 +80,17 @@ pub fn Reader.read(edit self, written: Str, line_number: Int) -> LineKind {
     :html
   } else if is_text and not @is_indented() {
     :paragraph([content])
+  } else if content.is_empty() and opened.last() is some(:item(_)) {
+    :empty_item
   } else {
     :nothing
   }
 
   if fence is some(found) { return :fence(found) }
-  if begins_html or begins_span { html_kind(written, line_number) } else { plain_kind(written) }
+  if begins_html or begins_span { return html_kind(written, line_number) }
+
+  // In a list's item, a heading may be indented by any amount that doesn't make it code.
+  if @is_indented() { :other } else { plain_kind(written[written.skip(0, blanks)..]) }
 }
 
 fn html_kind(written: Str, line_number: Int) -> LineKind {
@@ -157,6 +183,7 @@ fn quote_mark_size(line: Str) -> Int? {
 }
 
 const digits = ascii_set("0123456789")
+const max_number_size = 9  // This is CommonMark's limit on the digits of an item's number.
 
 // Returns the column where the text of a list's item begins.
 fn bullet_width(line: Str) -> Int? {
@@ -164,13 +191,22 @@ fn bullet_width(line: Str) -> Int? {
   at = line.skip(start, digits)
   mark = try line.get(at)
   is_bullet = if at == start { mark is '-' | '+' | '*' } else { mark is '.' | ')' }
-  if not is_bullet or is_rule(line) { return none }
+  if not is_bullet or at - start > max_number_size or is_rule(line) { return none }
 
   // After more than four spaces, the item begins with indented code.
   end = line.skip(at + 1, " ")
   spaces = end - (at + 1)
   if spaces == 0 and end < line.size { return none }
   if spaces is 1..=4 { end } else { at + 2 }
+}
+
+// Right below a paragraph's text, a list can't begin with an empty item, or at a number other
+// than 1.
+fn is_idle_bullet(line: Str) -> Bool {
+  width = bullet_width(line) else return false
+  start = line.skip(0, " ")
+  width > line.size
+    or line[start..line.skip(start, digits)].to_int() is some(number) and number != 1
 }
 
 fn is_plain_text(content: Str) -> Bool {
