@@ -1431,3 +1431,9 @@ test "a heading counts in a list's tenth item, and not in indented code" with sc
 
   expect_pupils_copy(lesson, stdout)
 }
+
+test "a checkpoint doesn't end an item whose number is alone on its line" with scenarios {
+  with_files("{adds_a}10.\n    ## Ten\n", "", () => {
+    expect run_command("lesson.md").stdout.contains("\n10.\n    **Checkpoint 1.**")
+  })
+}

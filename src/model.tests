@@ -81,6 +81,7 @@ table Place | above: Str            | indent: Str | margin: Str {
   tenth     | "10. Next\n\n"        | "    "      | "    "
   tabbed    | "1. Next\n\n"         | "\t"        | "\t"
   inner     | "1. Next\n   - a\n\n" | " \t  "     | " \t  "
+  bare      | "10.\n"               | "    "      | "    "
   past_list | "1. Next\n\n"         | "  "        | ""
 }
 
