@@ -83,7 +83,8 @@ None.
 - Otherwise a label or a checkpoint's sentence doesn't count inside a fenced code block, or in the
   HTML where snippets are skipped.
 - Where a heading is in a list's item, the checkpoint above it and any unverified mark below it have
-  its indentation, even if `--pupil` cuts the heading. Empty lines stay empty.
+  its indentation, even if `--pupil` cuts the heading. Empty lines stay empty. No blank line is put
+  between a checkpoint and a bullet that's alone on its line, since that would end the item.
 - Of several lines to refuse, the first is reported, even with `--checkpoint`. Reading stops there,
   so a name below it doesn't make the first snippet's name missing.
 - A hint's line numbers are those that the pupil sees after making the changes above it.

@@ -32,8 +32,8 @@ pub data Step {
 }
 
 // `start` is the heading's first line. The highest level is 1. The margin is its indentation, if
-// it's in a list's item.
-pub data Heading { title: Text, level: Int, start: Int, margin: Text }
+// it's in a list's item, and it begins that item if only a bullet or a number is above it.
+pub data Heading { title: Text, level: Int, start: Int, margin: Text, begins_item: Bool }
 
 // Every step has a snippet. The sections that have none are only in `lines` and `headings`.
 pub data Lesson { lines: List<Text>, headings: List<Heading>, steps: List<Step> }
@@ -113,6 +113,7 @@ pub fn parse(text: Str, starter_names: [Text] = []) -> Lesson {
       fail Unreadable { flaw: :old_checkpoint, line_number: at + 1 }
     }
 
+    follows_bullet = reader.is_in_empty_item()
     kind = reader.read(lines[at], at + 1)
     if kind is :fence(fence) {
       if names_change(fence.info) and snippet_language(fence.info) is none {
@@ -137,7 +138,8 @@ pub fn parse(text: Str, starter_names: [Text] = []) -> Lesson {
       if kind is :heading(title, level, size) {
         start = at - size
         margin = reader.item_margin(lines[start])
-        heading = Heading { title, level, start, margin }
+        begins_item = follows_bullet and not margin.is_empty()
+        heading = Heading { title, level, start, margin, begins_item }
         headings.push(heading)
         steps.push(Step { ..step, end: start, next: heading })
         step = Step { title, margin, start, body: at, end: lines.size }

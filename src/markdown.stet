@@ -106,6 +106,8 @@ pub fn Reader.is_indented(self) -> Bool { @containers.has(:indent) }
 
 pub fn Reader.is_nested(self) -> Bool { not @containers.is_empty() }
 
+pub fn Reader.is_in_empty_item(self) -> Bool { @open is :empty_item }
+
 // Returns the indentation of the line that was just read, if it's in a list's item, and else "".
 pub fn Reader.item_margin(self, written: Str) -> Text {
   if @containers.any(container => container is :item(_)) { indent_of(written) } else { "" }

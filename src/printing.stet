@@ -5,8 +5,9 @@ import ./following { Outcome, has_all_hints }
 import ./hints { Hint }
 import ./lessons { File, Lesson, Snippet, Step }
 
-// Markdown that goes after the lesson's first `at` lines.
-data Note { at: Int, text: Text, margin: Text = "" }
+// Markdown that goes after the lesson's first `at` lines. If it begins a list's item, a blank line
+// above it would end that item.
+data Note { at: Int, text: Text, margin: Text = "", begins_item: Bool = false }
 
 const unverified_step =
   "> **Unverified:** an earlier step has a mismatch, so this one wasn't checked."
@@ -68,7 +69,7 @@ fn notes_for(
   match outcome {
     :verified(program, hints) => {
       text = checkpoints.markdown(number, program, files, starter_names)
-      hint_notes(step, hints) + [Note { at: step.end, text, margin: step.next?.margin else "" }]
+      hint_notes(step, hints) + [at_end(step, text)]
     }
     :stopped(stop) => {
       text = "> **Mismatch:** {explaining.explain(stop)}"
@@ -92,6 +93,11 @@ fn hint_notes(step: Step, hints: [Hint]) -> List<Note> {
 
 fn below(snippet: Snippet, text: Str) -> Note {
   Note { at: snippet.end, text, margin: snippet.margin }
+}
+
+fn at_end(step: Step, text: Str) -> Note {
+  next = step.next else return Note { at: step.end, text }
+  Note { at: step.end, text, margin: next.margin, begins_item: next.begins_item }
 }
 
 // This range of lines as they were written, apart from those that are left out.
@@ -140,7 +146,7 @@ fn weave(lesson: Lesson, notes: [Note], left_out: Set<Int>) -> Text {
     done = note.at
 
     blank = note.margin.trim_end()
-    if not is_after_blank { out.add("{blank}\n") }
+    if not is_after_blank and not note.begins_item { out.add("{blank}\n") }
     for line in note.text.split('\n') {
       margin = if line.is_empty() { blank } else { note.margin[..] }
       out.add("{margin}{line}\n")
