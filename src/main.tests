@@ -1437,3 +1437,10 @@ test "a checkpoint doesn't end an item whose number is alone on its line" with s
     expect run_command("lesson.md").stdout.contains("\n10.\n    **Checkpoint 1.**")
   })
 }
+
+test "a row of `~` in a block of HTML is refused" with scenarios {
+  divider = "<p align=\"center\">\n~~~~~~~~\n</p>\n"
+  message = "this row of `~` would open a code block inside HTML: use `<hr>` for a divider, or put "
+    + "a blank line above code"
+  expect_refused("```diff\n+a\n```\n\n{divider}\n```diff\n a\n+b\n```\n\n{divider}", 6, message)
+}
