@@ -172,11 +172,37 @@ table Above      | text: Str {
   indented_start | "***\n    <!--"
 }
 
+// What's right above a row of `~`, and whether that leaves the row in a block of HTML.
+table Lead        | is_html: Bool | text: Str {
+  tag             | true          | "<p align=center>"
+  lone_tag        | true          | "<img src=a.png>"
+  closing_tag     | true          | "Run it.\n</details>"
+  text_in_html    | true          | "<div>\nRun it."
+  comment_in_html | true          | "<div><!--\n-->"
+  code_in_html    | true          | "<div>\n~~~text\n~~~"
+  indent_in_html  | true          | "<div>\n    ```\n    ```\nRun it."
+  sentence        | false         | "Run it."
+  tag_in_text     | false         | "Look at\n<img src=a.png>"
+  past_html       | false         | "<div>\n"
+  past_quote      | false         | "> <div>"
+  past_comment    | false         | "<!-- x -->"
+  coded_tag       | false         | "    <div>"
+}
+
+// Two rows of `~`, which would open and close a code block.
+data Rows { lead: Lead, extra_size: u8, is_indented: Bool }
+
+fn Rows.text(self) -> Text {
+  row = "{if @is_indented { "    " } else { "" }}{"~".repeat(3 + Int(@extra_size))}"
+  "{@lead.text}\n{row}\n{row}"
+}
+
 type Block =
   | heading(Heading)
   | snippet(Layout)
   | labelled(Info, Layout)
   | sentence(Sentence, Above)
+  | rows(Rows, Layout)
   | aside(Aside, Layout)
 
 fn Block.effect(self) -> Effect {
@@ -185,8 +211,14 @@ fn Block.effect(self) -> Effect {
     :labelled(info, _) => info.effect()
     :sentence(:indented | :tabbed, :open_in_list | :indented_start) => :ignored
     :sentence(sentence, _) => if sentence.is_printed { :refused } else { :ignored }
+    :rows(rows, _) => if rows.lead.is_html { :refused } else { :ignored }
     :heading(_) | :aside(_, _) => :ignored
   }
+}
+
+// Counts a block's lines above the one that may be refused.
+fn Block.lines_above(self) -> Int {
+  if self is :rows(rows, _) { 3 + rows.lead.text.count("\n") } else { 2 }
 }
 
 // The last line is spelled by itself, since it's often a closing fence.
@@ -212,6 +244,7 @@ fn Block.text(self, index: Int) -> Text {
     :snippet(layout) => layout.wrap("```diff\n+{index}\n```")
     :labelled(info, layout) => layout.wrap("```{info.text()}\n+{index}\n```")
     :sentence(sentence, above) => "{above.text}\n{sentence.text.replace("N", "{index}")}\n"
+    :rows(rows, layout) => layout.wrap(rows.text())
     :aside(aside, layout) => layout.wrap(aside.text.replace("DECOY", decoy))
   }
 }
@@ -223,8 +256,7 @@ fn check_found(blocks: [Block]) {
     if block is :heading(_) { title = "Step {index}" }
     match block.effect() {
       :applied => expected.push("{title}: +{index}")
-      // A fence and a sentence both have two lines above them.
-      :refused => refused_lines.push(text.count("\n") + 3)
+      :refused => refused_lines.push(text.count("\n") + block.lines_above() + 1)
       :ignored => {}
     }
 
@@ -276,6 +308,14 @@ test "every short label that names a change is applied or refused, and no other 
 
 test "just the command's own sentences are refused, whatever is above them" {
   check_found([:snippet(plain), :sentence(each(Sentence.all), each(Above.all)), :snippet(plain)])
+}
+
+test "a row of `~` is refused just in a block of HTML" (layout: Layout, extra_size: u8) {
+  for lead in Lead.all {
+    for is_indented in [false, true] {
+      check_found([:rows(Rows { lead, extra_size, is_indented }, layout), :snippet(layout)])
+    }
+  }
 }
 
 test "no two asides hide the snippet between them, however they're laid out" {
