@@ -80,6 +80,8 @@ None.
 - So is a lesson that has, as a whole line, either sentence with which the command introduces a
   checkpoint, with any number. White space around it makes no difference, but a line that's quoted,
   or has other words, is ordinary text.
+- So is one in which a row of just `~` would open a code block inside a block of HTML. A row that
+  closes a code block doesn't count, and nor does HTML in indented code.
 - Otherwise a label or a checkpoint's sentence doesn't count inside a fenced code block, or in the
   HTML where snippets are skipped.
 - Where a heading is in a list's item, the checkpoint above it and any unverified mark below it have

@@ -63,6 +63,7 @@ pub table Flaw   | message: Str {
   open_element   | "this HTML element is never closed"
   outside_margin | "this line isn't indented like the start of its code block"
   unclear_label  | "this block's label is unclear: open a snippet with `diff`, or an illustration with `text`"
+  tildes_in_html | "this row of `~` would open a code block inside HTML: use `<hr>` for a divider, or put a blank line above code"
   old_checkpoint | "this lesson already has printed checkpoints, so run the original"
   missing_name   | "the first snippet needs `file=NAME`, since a later one names its file"
   two_names      | "this snippet has more than one `file=NAME`"
@@ -116,6 +117,10 @@ pub fn parse(text: Str, starter_names: [Text] = []) -> Lesson {
     follows_bullet = reader.is_in_empty_item()
     kind = reader.read(lines[at], at + 1)
     if kind is :fence(fence) {
+      if reader.is_in_html() and fence.bar.starts_with("~") and fence.info.is_empty() {
+        fail Unreadable { flaw: :tildes_in_html, line_number: at + 1 }
+      }
+
       if names_change(fence.info) and snippet_language(fence.info) is none {
         fail Unreadable { flaw: :unclear_label, line_number: at + 1 }
       }

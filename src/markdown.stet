@@ -10,7 +10,9 @@ type Container = quote | item(width: Int) | indent
 // The block that the next line may go on with.
 type Open = nothing | empty_item | paragraph(lines: List<Text>) | html
 
-pub type Reader { containers: List<Container>, open: Open }
+// `html_depth` counts the containers around an open block of HTML, if CommonMark has one here. HTML
+// in indented code isn't such a block, and an indented fence doesn't end one.
+pub type Reader { containers: List<Container>, open: Open, html_depth: Int? = none }
 
 pub data Fence { bar: Text, info: Text }
 
@@ -34,9 +36,11 @@ pub fn Reader.read(edit self, written: Str, line_number: Int) -> LineKind {
   fence = opening_fence(content)
   is_inside = kept == @containers.size
 
+  if @html_depth is some(depth) and (kept < depth or rest.is_empty()) { @html_depth = none }
+
   // Many publishers show a code block or a heading that's right below a tag.
-  is_in_html = @open is :html and is_inside and not rest.is_empty()
-  if is_in_html and fence is none { return html_kind(written, line_number) }
+  follows_html = @open is :html and is_inside and not rest.is_empty()
+  if follows_html and fence is none { return html_kind(written, line_number) }
 
   // A blank line ends an item that has nothing in it yet.
   if is_inside and rest.is_empty() and @open is :empty_item {
@@ -76,7 +80,8 @@ pub fn Reader.read(edit self, written: Str, line_number: Int) -> LineKind {
 
   @containers.truncate(kept)
   @containers.append(opened)
-  @open = if begins_html or is_in_html {
+  if begins_html and not @is_indented() { @html_depth = @html_depth else @containers.size }
+  @open = if begins_html or follows_html {
     :html
   } else if is_text and not @is_indented() {
     :paragraph([content])
@@ -105,6 +110,8 @@ fn plain_kind(written: Str) -> LineKind {
 pub fn Reader.is_indented(self) -> Bool { @containers.has(:indent) }
 
 pub fn Reader.is_nested(self) -> Bool { not @containers.is_empty() }
+
+pub fn Reader.is_in_html(self) -> Bool { @html_depth is not none }
 
 pub fn Reader.is_in_empty_item(self) -> Bool { @open is :empty_item }
 
