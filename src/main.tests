@@ -1444,3 +1444,32 @@ test "a row of `~` in a block of HTML is refused" with scenarios {
     + "a blank line above code"
   expect_refused("```diff\n+a\n```\n\n{divider}\n```diff\n a\n+b\n```\n\n{divider}", 6, message)
 }
+
+test "a link's definition is no part of a heading" with scenarios {
+  lesson = """
+    # Cats
+
+    ```diff
+    +a
+    ```
+
+    ## Teacher: answers
+
+    [docs]: docs.html
+    ---
+    It prints 42.
+
+    ## Play
+
+    See [help].
+
+    [help]: help.html
+    Teacher: timing
+    ---
+    Five minutes.
+
+    """
+
+  stdout = printed_a.replace("One", "Cats") + "## Play\n\nSee [help].\n\n[help]: help.html\n"
+  expect_pupils_copy(lesson, stdout)
+}
