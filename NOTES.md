@@ -95,7 +95,8 @@ None.
 - A mismatch is also reported on standard error, with the line where its snippet begins.
 - Hints and marks that are already in a lesson are kept as its text, and aren't checked.
 - White space after a heading's first `*` or `_` is ignored too, so `## * Teacher:` is a teacher's.
-- An underlined heading's text begins on the first line of its paragraph.
+- An underlined heading's text begins on the first line of its paragraph that isn't a link's
+  definition. Only definitions written on one line count.
 - The pupil's copy is the usual printed lesson with the teacher's sections cut out. So the blank line
   below a checkpoint stays, even if only a teacher's section follows it.
 - A teacher's snippets are checked and applied with `--pupil` too, and a mismatch in one is reported

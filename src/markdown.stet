@@ -2,12 +2,14 @@
 //
 // It keeps to CommonMark, except that a fence counts however far it's indented, as it does for
 // publishers that indent their tips and tabs. So indented code is a container too.
+import ./links
 import ./raw_html { OpenSpan }
 import ./wording { indent_of }
 
 type Container = quote | item(width: Int) | indent
 
-// The block that the next line may go on with.
+// The block that the next line may go on with. A paragraph's lines are those after any definitions
+// of links that it begins with.
 type Open = nothing | empty_item | paragraph(lines: List<Text>) | html
 
 // `html_depth` counts the containers around an open block of HTML, if CommonMark has one here. HTML
@@ -49,7 +51,7 @@ pub fn Reader.read(edit self, written: Str, line_number: Int) -> LineKind {
     return :other
   }
 
-  if is_inside and is_underline(rest) and @open is :paragraph(lines) {
+  if is_inside and is_underline(rest) and @open is :paragraph(lines) and not lines.is_empty() {
     level = if line.ends_with("=") { 1 } else { 2 }
     heading = LineKind.heading(lines.join(" "), level, lines.size + 1)
     looks_like_list = lines.any(text => bullet_width(text) is not none)
@@ -74,8 +76,7 @@ pub fn Reader.read(edit self, written: Str, line_number: Int) -> LineKind {
 
   // A paragraph's later lines needn't have its margin.
   if (is_text and follows_text or has_idle_marks) and edit @open is :paragraph(lines) {
-    lines.push(rest.trim_start())
-    return :other
+    return add_text(edit lines, rest.trim_start())
   }
 
   @containers.truncate(kept)
@@ -84,18 +85,24 @@ pub fn Reader.read(edit self, written: Str, line_number: Int) -> LineKind {
   @open = if begins_html or follows_html {
     :html
   } else if is_text and not @is_indented() {
-    :paragraph([content])
+    :paragraph([])
   } else if content.is_empty() and opened.last() is some(:item(_)) {
     :empty_item
   } else {
     :nothing
   }
 
+  if edit @open is :paragraph(lines) { return add_text(edit lines, content) }
   if fence is some(found) { return :fence(found) }
   if begins_html or begins_span { return html_kind(written, line_number) }
 
   // In a list's item, a heading may be indented by any amount that doesn't make it code.
   if @is_indented() { :other } else { plain_kind(written[written.skip(0, blanks)..]) }
+}
+
+fn add_text(edit paragraph: List<Text>, text: Str) -> LineKind {
+  if not paragraph.is_empty() or links.defined_label(text) is none { paragraph.push(text) }
+  :other
 }
 
 fn html_kind(written: Str, line_number: Int) -> LineKind {
