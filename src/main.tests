@@ -1473,3 +1473,91 @@ test "a link's definition is no part of a heading" with scenarios {
   stdout = printed_a.replace("One", "Cats") + "## Play\n\nSee [help].\n\n[help]: help.html\n"
   expect_pupils_copy(lesson, stdout)
 }
+
+test "a file that only a teacher's snippets are for isn't in the pupil's checkpoints"
+    with scenarios {
+  lesson = """
+    ## One
+
+    ```diff file=game.py
+    +a
+    ```
+
+    ## Teacher: show them
+
+    ```diff file=solution.py
+     start()
+    ```
+
+    ```diff file=demo.py
+    +demo()
+    ```
+
+    ```diff
+    -demo()
+    ```
+
+    ## Two
+
+    ```diff file=game.py
+     a
+    +b
+    ```
+
+    """
+
+  stdout = """
+    ## One
+
+    ```diff file=game.py
+    +a
+    ```
+
+    > **Where:** In `game.py`: Add 1 new line to your empty file.
+
+    **Checkpoint 1.** Your whole program should now look like this:
+
+    `game.py`:
+
+    ```
+    a
+    ```
+
+    Leave the other starter files as they are.
+
+    ## Two
+
+    ```diff file=game.py
+     a
+    +b
+    ```
+
+    > **Where:** In `game.py`: Add 1 new line at the very end, below line 1 (`a`).
+
+    **Checkpoint 3.** Your whole program should now look like this:
+
+    `game.py`:
+
+    ```
+    a
+    b
+    ```
+
+    Leave the other starter files as they are.
+
+    """
+
+  solution = "start()\nanswer = 42\n"
+  saved = files_of([
+    ("out/1/game.py", "a\n"),
+    ("out/1/solution.py", solution),
+    ("out/3/game.py", "a\nb\n"),
+    ("out/3/solution.py", solution),
+  ])
+
+  with_files(lesson, "", () => {
+    write_file("start/solution.py", solution)
+    expect run_saving("lesson.md --pupil --starter start --save out")
+      == (CommandResult { stdout }, saved)
+  })
+}
