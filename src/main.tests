@@ -1561,3 +1561,48 @@ test "a file that only a teacher's snippets are for isn't in the pupil's checkpo
       == (CommandResult { stdout }, saved)
   })
 }
+
+table Name | is_starters: Bool {
+  game     | true
+  solution | true
+  notes    | false
+  demo     | false
+}
+
+// A step whose snippets change nothing. One with no name continues the previous one's file.
+data Visit { is_teachers: Bool, names: [Name?; 2] }
+
+type Visits = List<Visit> where it.size <= 4
+
+test "a pupil's checkpoints and folders name just the files of the pupil's snippets so far" (
+  visits: Visits,
+) with scenarios {
+  var lesson = "# Teacher:\n```diff file=solution\n```\n", current = Name.solution
+  var named = List<Name>(), shown = List<Text>(), saved = Files()
+  for index, visit in visits {
+    lesson.add(if visit.is_teachers { "# Teacher:\n" } else { "# Step\n" })
+    for name in visit.names {
+      current = name else current
+      lesson.add("```diff {if name is none { "" } else { "file={current.name}" }}\n```\n")
+      if not visit.is_teachers { named.push_unique(current) }
+    }
+
+    if visit.is_teachers { continue }
+
+    // A file's line end shows whether it was copied or printed.
+    folder = "out/{index + 2}"
+    for file in ["game", "solution"] { saved["{folder}/{file}"] = "a\r\n".bytes }
+    for file in named {
+      shown.push(if file.is_starters { "`{file.name}`:" } else { "`{file.name}` is empty." })
+      saved["{folder}/{file.name}"] = if file.is_starters { "a\n".bytes } else { [] }
+    }
+  }
+
+  with_files(lesson, "", () => {
+    for file in ["game", "solution"] { write_file("start/{file}", "a\r\n") }
+    (outcome, added) = run_saving("lesson.md --pupil --starter start --save out")
+    labels =
+      outcome.stdout.lines().filter(line => line.starts_with("`") and not line.starts_with("```"))
+    expect (outcome.exit_code, labels.join("\n"), added) == (0, shown.join("\n"), saved)
+  })
+}
