@@ -22,6 +22,7 @@ None.
 12. A refusal prints nothing but its reason, and writes nothing.
 13. Without `--pupil`, a teacher's section is like any other.
 14. Printed checkpoints are refused as input, wherever the command put them.
+15. A pupil's checkpoint shows only files that the pupil's snippets so far are for.
 
 ## Other rules
 
@@ -102,6 +103,8 @@ None.
 - A teacher's snippets are checked and applied with `--pupil` too, and a mismatch in one is reported
   on standard error. A teacher's step has no hints, marks, checkpoint or saved folder, and the other
   steps keep their numbers.
+- With `--pupil`, files are listed in the order that the pupil's snippets name them. A file's language
+  may still come from a teacher's snippet.
 - `--pupil` is refused if a pupil's step would be tried on code that teacher's snippets have left
   changed, in any file, even if that step has a mismatch. A flaw in the lesson's Markdown or names
   is reported first. The line given is that of the first snippet with a `+` or `-` line since a step

@@ -89,7 +89,8 @@ a higher level, or else to the end. A heading underlined with `=` has level 1, a
 with `-` has level 2. Only the headings that can begin a step count. Line numbers in messages are
 still the original's.
 
-`--pupil` works with `--starter` and `--save`, but not with `--checkpoint`.
+`--pupil` works with `--starter` and `--save`, but not with `--checkpoint`. A file then counts as
+named only from the first pupil's snippet that's for it. The starter's files are still all saved.
 
 A snippet in a teacher's section is still checked, but its step has no checkpoint or folder in the
 pupil's copy. If one of the pupil's steps comes after it, and would start from code that it changed,

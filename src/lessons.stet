@@ -43,18 +43,66 @@ pub fn Lesson.has_names(self) -> Bool { @steps.any(step => step.snippets[0].file
 // A file that snippets change. `first_step` is the number, from 1, of the first step that does.
 pub data File { name: Text, language: Text, first_step: Int }
 
-// Lists the files in the order first named. Each has the first language that its snippets give.
-pub fn Lesson.files(self) -> List<File> {
-  var files = Map<Text, File>()
+// Whether this step isn't left out, and has a snippet for the file.
+spec fn names_file(steps: [Step], left_out: Set<Int>, index: Int, name: Text) -> Bool {
+  step = steps.get(index) else return false
+  not left_out.has(step.start) and any snippet in step.snippets { snippet.file == name }
+}
+
+spec fn is_named_by(files: [File], number: Int, name: Text) -> Bool {
+  any file in files { file.name == name and file.first_step <= number }
+}
+
+// Lists the files in the order first named, by the steps whose first lines aren't in `left_out`.
+pub fn Lesson.files(self, left_out: Set<Int>) -> List<File> {
+  // A file counts from the first of those steps that has a snippet for it, and no sooner.
+  claim every file in result { names_file(@steps, left_out, file.first_step - 1, file.name) }
+  claim every index: Int, name: Text {
+    if names_file(@steps, left_out, index, name) { is_named_by(result, index + 1, name) }
+  }
+
+  languages = @languages()
+  var files = List<File>(), named = Set<Text>()
   for index, step in @steps {
-    for snippet in step.snippets {
+    invariant every name in named { is_named_by(files, index, name) }
+    invariant every done in 0..index {
+      every name: Text {
+        if names_file(@steps, left_out, done, name) { is_named_by(files, done + 1, name) }
+      }
+    }
+
+    if left_out.has(step.start) { continue }
+    for at, snippet in step.snippets {
+      invariant every name in named { is_named_by(files, index + 1, name) }
+      invariant every i in 0..at { named.has(step.snippets[i].file) }
+      invariant every done in 0..index {
+        every name: Text {
+          if names_file(@steps, left_out, done, name) { is_named_by(files, done + 1, name) }
+        }
+      }
+
       name = snippet.file
-      edit file = files.get_or_insert(name, File { name, language: "", first_step: index + 1 })
-      if file.language.is_empty() { file.language = snippet.language }
+      if named.has(name) { continue }
+      named.add(name)
+      files.push(File { name, language: languages.get(name) else "", first_step: index + 1 })
     }
   }
 
-  files.values()
+  files
+}
+
+// A file's language is the first that any of its snippets gives, if one does.
+fn Lesson.languages(self) -> Map<Text, Text> {
+  var languages = Map<Text, Text>()
+  for step in @steps {
+    for snippet in step.snippets {
+      if not snippet.language.is_empty() {
+        _ = languages.get_or_insert(snippet.file, snippet.language)
+      }
+    }
+  }
+
+  languages
 }
 
 pub table Flaw   | message: Str {

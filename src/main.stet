@@ -101,7 +101,7 @@ fn read_starter(starter: cli.File?, starter_names: Set<Text>, lesson: Lesson) ->
   }
 
   folder = io.Folder.open_to_read(given.path()) catch e { fail unusable(e) }
-  for file in lesson.files() {
+  for file in lesson.files(left_out: Set()) {
     if not starter_names.has(file.name) { continue }
     text = folder.read_text(file.name) catch e { fail unusable(e) }
     program.files[file.name] = snippets.starter_lines(without_mark(text))
@@ -140,7 +140,11 @@ fn chosen_file(options: Options, lesson: Lesson, number: Int) -> Text {
     (none, true) => "this lesson names its files, so --checkpoint needs --file NAME"
     (some(_), false) => "this lesson names no files, so --file can't be used"
     (some(name), true) => {
-      if checkpoints.named_by(number, lesson.files()).any(file => file.name == name) { return name }
+      if checkpoints.named_by(number, lesson.files(left_out: Set()))
+          .any(file => file.name == name) {
+        return name
+      }
+
       "no snippet has named `{name}` by step {number}"
     }
   }
@@ -218,7 +222,7 @@ fn save_checkpoints(
     fail Failure { trouble: :bad_input, message }
   }
 
-  files = lesson.files()
+  files = lesson.files(left_out)
   for index, outcome in outcomes {
     :verified(program, _) = outcome else break
     if left_out.has(lesson.steps[index].start) { continue }

@@ -1204,8 +1204,7 @@ test "--pupil is refused if a pupil's step builds on a teacher's change" with sc
   })
 }
 
-test "a teacher's change to another file is refused, since each checkpoint shows it"
-    with scenarios {
+test "a teacher's change to another file is refused too" with scenarios {
   answer = each("file=answer.js\n+jump();", "file=art/cat.txt\n-=^.^=")
   lesson = "# Teacher:\n## Answer\n```diff {answer}\n```\n# One\n```diff file=a.js\n+a\n```"
   with_folder(lesson, () => {

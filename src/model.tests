@@ -412,7 +412,7 @@ test "a lesson of several files is printed and saved as in the model" (
 
   for index, project in verified {
     :verified(program, _) = outcomes[index] else panic("a checkpoint was printed")
-    expect checkpoints.folder(index + 1, program, lesson.files(), start.folder(), "")
+    expect checkpoints.folder(index + 1, program, lesson.files(left_out: Set()), start.folder(), "")
       == project.folder()
   }
 

@@ -39,7 +39,7 @@ pub fn annotate(
   require outcomes.size == lesson.steps.size
   proved require every i, step in lesson.steps { has_all_hints(step, outcomes[i]) }
 
-  files = lesson.files()
+  files = lesson.files(left_out)
   var notes = List<Note>()
   for index, step in lesson.steps {
     if left_out.has(step.start) { continue }
