@@ -1605,3 +1605,51 @@ test "a pupil's checkpoints and folders name just the files of the pupil's snipp
     expect (outcome.exit_code, labels.join("\n"), added) == (0, shown.join("\n"), saved)
   })
 }
+
+const cat_lesson = """
+  # Cats
+
+  ![A cat][Cat]
+
+  ```diff
+  +a
+  ```
+
+  ## Teacher: timing
+
+  See the [plan].
+
+  [plan]: plan.html
+  [cat]: cat.png
+
+  """
+
+const lost_link = "--pupil would leave out this definition, but the pupil's text uses its label: "
+  + "move it out of the teacher's section"
+
+test "--pupil is refused if it would cut the definition of a pupil's picture" with scenarios {
+  with_files(cat_lesson, "", () => {
+    expect run_command("lesson.md").exit_code == 0
+    expect run_saving("lesson.md --pupil{each("", " --save out", " --save gone/out")}")
+      == (refusal("lesson.md:14: {lost_link}"), Files())
+    expect not is_folder("out")
+  })
+}
+
+test "other refusals come before that of a lost definition, and a mismatch doesn't" with scenarios {
+  lesson = cat_lesson.replace("```diff", "```diff file=a")
+  with_folder(lesson, () => {
+    command = "lesson.md --pupil -s start"
+    expect run_command("{command} --save lesson.md") == refusal("lesson.md: {already_exists}")
+    expect run_command("{command} --save start/out")
+      == refusal("start/out: it's inside the starter folder")
+    expect run_command("{command} --save gone/out") == refusal("lesson.md:14: {lost_link}")
+
+    write_file("lesson.md", lesson + answers_b + adds_a)
+    expect run_command(command) == refusal("lesson.md:17: {unseen_change}")
+    write_file("lesson.md", "{lesson}```patch\n```")
+    expect run_command(command) == refusal("lesson.md:15: {unclear_label}")
+    write_file("lesson.md", lesson + adds_a)
+    expect run_command(command) == refusal("lesson.md:14: {lost_link}")
+  })
+}
