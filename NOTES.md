@@ -109,4 +109,7 @@ None.
   changed, in any file, even if that step has a mismatch. A flaw in the lesson's Markdown or names
   is reported first. The line given is that of the first snippet with a `+` or `-` line since a step
   last ended with the pupil's code.
+- For a lost definition, the first such line is given. Every other refusal comes first, even those of
+  `--save`. A `[label]` counts in backticks, comments and other HTML, but not in indented code. As in
+  CommonMark, labels match whatever their spacing, and a definition may be in a list or a quote.
 - Files are UTF-8. A byte-order mark is dropped, and every line is printed with a plain line feed.

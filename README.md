@@ -97,6 +97,10 @@ pupil's copy. If one of the pupil's steps comes after it, and would start from c
 `--pupil` is refused: the pupil couldn't reach that step's checkpoint. Move the snippet out of the
 section, or label it `text` to make it an illustration.
 
+`--pupil` is also refused if it would cut a link's definition, such as `[cat]: cat.png`, whose
+`[label]`, in any case, is in the pupil's text outside code blocks, and isn't defined there. Move the
+definition out of the teacher's section.
+
 ## Limits
 
 - A snippet is applied even if it's indented as an example, or hidden by an attribute or a style

@@ -35,8 +35,18 @@ pub data Step {
 // it's in a list's item, and it begins that item if only a bullet or a number is above it.
 pub data Heading { title: Text, level: Int, start: Int, margin: Text, begins_item: Bool }
 
-// Every step has a snippet. The sections that have none are only in `lines` and `headings`.
-pub data Lesson { lines: List<Text>, headings: List<Heading>, steps: List<Step> }
+// A link's definition, and the index of its line.
+pub data Definition { label: Text, at: Int }
+
+// Every step has a snippet, so some sections have only a heading. `prose` has the indexes of the
+// lines that are outside code blocks.
+pub data Lesson {
+  lines: List<Text>,
+  prose: List<Int>,
+  headings: List<Heading>,
+  definitions: List<Definition>,
+  steps: List<Step>,
+}
 
 pub fn Lesson.has_names(self) -> Bool { @steps.any(step => step.snippets[0].file != unnamed) }
 
@@ -154,6 +164,7 @@ pub fn parse(text: Str, starter_names: [Text] = []) -> Lesson {
   lines: List<Text> = text.lines().map(line => copy line)
   var steps = List<Step>(), step = Step { title: none, start: 0, body: 0, end: lines.size }, at = 0
   var reader = Reader.new(), naming = Naming.new(starter_names), headings = List<Heading>()
+  var prose = List<Int>(), definitions = List<Definition>()
   while at < lines.size {
     invariant at >= 0 and are_written_in(lines, step.snippets)
     invariant every found in steps { are_written_in(lines, found.snippets) }
@@ -162,6 +173,7 @@ pub fn parse(text: Str, starter_names: [Text] = []) -> Lesson {
       fail Unreadable { flaw: :old_checkpoint, line_number: at + 1 }
     }
 
+    first = at
     follows_bullet = reader.is_in_empty_item()
     kind = reader.read(lines[at], at + 1)
     if kind is :fence(fence) {
@@ -187,6 +199,7 @@ pub fn parse(text: Str, starter_names: [Text] = []) -> Lesson {
       // The pupil sees no snippet or heading in a comment, a <pre> or the like.
       at = end_of_spans(lines, at + 1, open, reader)
     } else {
+      if kind is :definition(label) { definitions.push(Definition { label, at }) }
       at += 1
       if kind is :heading(title, level, size) {
         start = at - size
@@ -198,11 +211,15 @@ pub fn parse(text: Str, starter_names: [Text] = []) -> Lesson {
         step = Step { title, margin, start, body: at, end: lines.size }
       }
     }
+
+    if kind is not :fence(_) and not reader.is_in_indented_code() {
+      for index in first..at { prose.push(index) }
+    }
   }
 
   steps.push(step)
   steps.retain(section => not section.snippets.is_empty())
-  Lesson { lines, headings, steps }
+  Lesson { lines, prose, headings, definitions, steps }
 }
 
 // What the snippets so far have said about files. `file` is the last one's, and `unnamed_line` is

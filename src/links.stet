@@ -1,19 +1,40 @@
-// Recognizes a link's definition, such as `[cat]: cat.png "A cat"`, as CommonMark does, provided
-// that it's written on one line.
+// Finds the labels that tie a link to its definition, such as `[cat]: cat.png "A cat"`. Definitions
+// are read as in CommonMark, but only if they're written on one line.
+import unicode
 
 const max_label_chars = 999  // This limit is CommonMark's.
 
-// Returns the label that a line defines. The line has no tabs, and no white space around it.
+// Labels that differ only in case or spacing have the same key.
+fn key_of(label: Str) -> Text { unicode.fold_full(label.words().list().join(" ")) }
+
+// Returns the key of each `[label]` in a text. One may run over several lines of a paragraph.
+pub fn labels_in(text: Str) -> Set<Text> {
+  var labels = Set<Text>()
+  for paragraph in text.split_text("\n\n") {
+    var start: Int? = none, at = 0
+    while at < paragraph.size {
+      next = next_index(paragraph, at)
+      if paragraph[at] == ']' and start.take() is some(from) {
+        labels.add(key_of(paragraph[from..at]))
+      }
+
+      // Inside a label, an escaped bracket is part of it.
+      if paragraph[at] == '[' or start is none and paragraph[next - 1] == '[' { start = next }
+      at = next
+    }
+  }
+
+  labels
+}
+
+// Returns the key that a line defines. The line has no tabs, and no white space around it.
 pub fn defined_label(line: Str) -> Text? {
   (label, after_label) = try enclosed(line, '[', ']')
   target = try after_label.strip_prefix(":")
   rest = try after_target(target.trim_start())
   if label.is_blank() or label.char_count() > max_label_chars { return none }
-  if rest.is_empty() or rest.starts_with(" ") and is_title(rest.trim_start()) {
-    label
-  } else {
-    none
-  }
+  ends_well = rest.is_empty() or rest.starts_with(" ") and is_title(rest.trim_start())
+  if ends_well { key_of(label) } else { none }
 }
 
 // Returns what follows the target that a text begins with.

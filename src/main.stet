@@ -189,6 +189,33 @@ fn unsaved(reason: Str) -> Failure {
   Failure { trouble: :lost_output, message: "saving failed: {reason}" }
 }
 
+fn not_created(target: cli.File, error: io.Error) -> Failure {
+  if error.reason != :exists { return unsaved(error.unquoted()) }
+  message = "{target.text()}: it already exists, and old checkpoints would pass for new"
+  Failure { trouble: :bad_input, message }
+}
+
+// Does all that may refuse `--save`, and writes nothing. Returns the starter's files to copy, and
+// the name for the file of a lesson that has no names.
+fn prepare_saving(
+  target: cli.File,
+  starter: cli.File?,
+  starter_names: Set<Text>,
+  lesson: Lesson,
+) -> (folders.Contents, Text) {
+  var copied = folders.Contents(), lone_name = "program.txt"
+  if starter is some(given) {
+    if lesson.has_names() {
+      copied = files_to_copy(given, starter_names, target)
+    } else {
+      lone_name = folders.last_part(given.text())
+    }
+  }
+
+  folders.check_free(target.path()) catch e { fail not_created(target, e) }
+  (copied, lone_name)
+}
+
 fn save_checkpoints(
   target: cli.File,
   starter: cli.File?,
@@ -207,21 +234,8 @@ fn save_checkpoints(
     }
   }
 
-  var copied = folders.Contents(), lone_name = "program.txt"
-  if starter is some(given) {
-    if lesson.has_names() {
-      copied = files_to_copy(given, starter_names, target)
-    } else {
-      lone_name = folders.last_part(given.text())
-    }
-  }
-
-  parent = folders.create(target.path()) catch e {
-    if e.reason != :exists { fail unsaved(e.unquoted()) }
-    message = "{target.text()}: it already exists, and old checkpoints would pass for new"
-    fail Failure { trouble: :bad_input, message }
-  }
-
+  (copied, lone_name) = prepare_saving(target, starter, starter_names, lesson)
+  parent = folders.create(target.path()) catch e { fail not_created(target, e) }
   files = lesson.files(left_out)
   for index, outcome in outcomes {
     :verified(program, _) = outcome else break
@@ -249,6 +263,26 @@ fn cut_for_pupil(
     else panic("only a snippet changes the program")
   message = "{file.text()}:{snippet.start + 1}: --pupil would leave out this snippet, but a later "
     + "step builds on its changes: move it out of the teacher's section, or label it `text`"
+  fail Failure { trouble: :bad_input, message }
+}
+
+// Refuses a pupil's copy that would have a broken link. Every other refusal comes first.
+fn fail_at_lost_definition(
+  options: Options,
+  starter_names: Set<Text>,
+  lesson: Lesson,
+  left_out: Set<Int>,
+) {
+  at = teachers.lost_definition(lesson, left_out) else return
+  if options.save is some(target) {
+    _ = prepare_saving(target, options.starter, starter_names, lesson) catch failure {
+      // Nothing will be saved, so it doesn't matter if saving would fail.
+      if failure.trouble != :lost_output { fail failure }
+    }
+  }
+
+  message = "{options.lesson.text()}:{at + 1}: --pupil would leave out this definition, but the "
+    + "pupil's text uses its label: move it out of the teacher's section"
   fail Failure { trouble: :bad_input, message }
 }
 
@@ -282,6 +316,8 @@ fn run(options: Options) {
   } else {
     Set<Int>()
   }
+
+  fail_at_lost_definition(options, starter_names, lesson, left_out)
 
   // Saving comes first, since it may be refused, and a closed pipe would end the run.
   if options.save is some(target) {

@@ -1682,7 +1682,7 @@ table Mention    | role: Role | text: Str {
   word           | :inert     | "LABEL] [a LABEL]"
   two_paragraphs | :inert     | "[\n\nLABEL]"
   illustration   | :inert     | "```\n[LABEL]: a\n```"
-  snippet        | :inert     | "- ```diff\n  +a[LABEL]\n  ```"
+  snippet        | :inert     | "- ```diff\n   a[cat]\n  ```"
   indented       | :inert     | "    [LABEL]: a"
   indented_html  | :inert     | "    <div>\n    [LABEL] <!--\n    [LABEL]"
 }
@@ -1690,7 +1690,7 @@ table Mention    | role: Role | text: Str {
 data Section { is_teachers: Bool, mention: Mention, label: Label }
 
 fn check_links(sections: [Section]) {
-  var text = copy adds_a, expected: Int? = none
+  var text = "```diff\n+a[cat]\n```\n", expected: Int? = none
   for section in sections {
     Section { is_teachers, mention, label } = section
     text.add(if is_teachers { "# Teacher:\n" } else { "# Step\n" })

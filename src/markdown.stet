@@ -9,8 +9,9 @@ import ./wording { indent_of }
 type Container = quote | item(width: Int) | indent
 
 // The block that the next line may go on with. A paragraph's lines are those after any definitions
-// of links that it begins with.
-type Open = nothing | empty_item | paragraph(lines: List<Text>) | html
+// of links that it begins with. Indented text is what CommonMark takes for more of a paragraph,
+// though it's read here as indented code.
+type Open = nothing | empty_item | paragraph(lines: List<Text>) | indented_text | html
 
 // `html_depth` counts the containers around an open block of HTML, if CommonMark has one here. HTML
 // in indented code isn't such a block, and an indented fence doesn't end one.
@@ -23,6 +24,7 @@ pub type LineKind =
   | heading(title: Text, level: Int, size: Int)
   | fence(Fence)
   | span(OpenSpan)
+  | definition(label: Text)
   | other
 
 const blanks = ascii_set(" \t")
@@ -86,6 +88,10 @@ pub fn Reader.read(edit self, written: Str, line_number: Int) -> LineKind {
     :html
   } else if is_text and not @is_indented() {
     :paragraph([])
+  } else if @containers.first() == :indent
+      and not rest.is_empty()
+      and @open is :paragraph(_) | :indented_text {
+    :indented_text
   } else if content.is_empty() and opened.last() is some(:item(_)) {
     :empty_item
   } else {
@@ -101,7 +107,8 @@ pub fn Reader.read(edit self, written: Str, line_number: Int) -> LineKind {
 }
 
 fn add_text(edit paragraph: List<Text>, text: Str) -> LineKind {
-  if not paragraph.is_empty() or links.defined_label(text) is none { paragraph.push(text) }
+  if paragraph.is_empty() and links.defined_label(text) is some(label) { return :definition(label) }
+  paragraph.push(text)
   :other
 }
 
@@ -119,6 +126,10 @@ pub fn Reader.is_indented(self) -> Bool { @containers.has(:indent) }
 pub fn Reader.is_nested(self) -> Bool { not @containers.is_empty() }
 
 pub fn Reader.is_in_html(self) -> Bool { @html_depth is not none }
+
+pub fn Reader.is_in_indented_code(self) -> Bool {
+  @is_indented() and not @is_in_html() and @open is not :indented_text
+}
 
 pub fn Reader.is_in_empty_item(self) -> Bool { @open is :empty_item }
 

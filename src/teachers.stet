@@ -3,6 +3,8 @@
 import ./applying { texts }
 import ./following { Outcome, follow, step_shows }
 import ./lessons { Heading, Lesson, Step }
+import ./links
+import ./markdown
 import ./snippets { Line, Program }
 
 fn is_for_teacher(heading: Heading) -> Bool {
@@ -53,6 +55,30 @@ pub fn section_lines(lesson: Lesson) -> Set<Int> {
   }
 
   found
+}
+
+// Returns the index of the first line that's left out, though the pupil's text needs its
+// definition.
+pub fn lost_definition(lesson: Lesson, left_out: Set<Int>) -> Int? {
+  cut = lesson.definitions.filter(definition => left_out.has(definition.at))
+  if cut.is_empty() { return none }
+
+  var needed = links.labels_in(pupils_prose(lesson, left_out))
+  for definition in lesson.definitions {
+    if not left_out.has(definition.at) { _ = needed.swap_remove(definition.label) }
+  }
+
+  cut.first_where(definition => needed.has(definition.label))?.at
+}
+
+// Code and the teacher's sections become empty lines.
+fn pupils_prose(lesson: Lesson, left_out: Set<Int>) -> Text {
+  var lines: List<Text> = List.filled(lesson.lines.size, "")
+  for at in lesson.prose {
+    if not left_out.has(at) { lines[at] = markdown.without_margin(lesson.lines[at]) }
+  }
+
+  lines.join("\n")
 }
 
 // A file after the first `count` steps, by the last of their checkpoints that isn't left out.
