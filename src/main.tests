@@ -1732,3 +1732,16 @@ test "each way to mention a label counts as it should, for the pupil and the tea
     }
   })
 }
+
+test "a snippet with `...` that removes a line that's gone is told so" with scenarios {
+  one = "## One\n\n```diff\n+start()\n+draw()\n```\n\n"
+  two = "## Two\n\n```diff\n start()\n...\n-wait()\n draw()\n```\n"
+  reason = "The line to remove, `wait()` (lesson line 13), isn't in the program."
+  stdout = "{one}> **Where:** Add 2 new lines to your empty file.\n\n"
+    + "**Checkpoint 1.** Your whole program should now look like this:\n\n"
+    + "```\nstart()\ndraw()\n```\n\n{two}\n> **Mismatch:** {reason}\n"
+  stderr = "addup: lesson.md:10: mismatch in \"Two\"\n{reason}\n"
+  with_files(one + two, "", () => {
+    expect run_command("lesson.md") == CommandResult { exit_code: 1, stdout, stderr }
+  })
+}
