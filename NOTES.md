@@ -23,6 +23,7 @@ None.
 13. Without `--pupil`, a teacher's section is like any other.
 14. Printed checkpoints are refused as input, wherever the command put them.
 15. A pupil's checkpoint shows only files that the pupil's snippets so far are for.
+16. When a mismatch's explanation says that some code is at a line of the program, it's there.
 
 ## Other rules
 
@@ -94,6 +95,9 @@ None.
 - `--checkpoint N` succeeds if that step is verified, even if a later one has a mismatch. If it
   isn't, no program is printed, and the exit code is 1.
 - A mismatch is also reported on standard error, with the line where its snippet begins.
+- If a part has a place, but not below the parts before it, the order is blamed only if every part,
+  with its removed lines, is in the file. Otherwise the first part that isn't there is explained, by
+  its first removed line that's nowhere in the file, if it has one. Indentation counts here too.
 - Hints and marks that are already in a lesson are kept as its text, and aren't checked.
 - White space after a heading's first `*` or `_` is ignored too, so `## * Teacher:` is a teacher's.
 - An underlined heading's text begins on the first line of its paragraph that isn't a link's

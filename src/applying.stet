@@ -2,9 +2,10 @@
 import ./placing { Pattern, is_place, matches_at, pattern_of, unchanged_patterns }
 import ./snippets { Line, MarkedLine, Part }
 
-// Why a snippet doesn't apply. The numbers are indexes of the program's lines.
+// Why a snippet doesn't apply. `part` is an index of the patterns, and the other numbers are
+// indexes of the program's lines.
 pub type Mismatch =
-  | no_place(pattern: Pattern)
+  | no_place(patterns: List<Pattern>, part: Size)
   | two_places(pattern: Pattern, first: Int, second: Int)
   | removes_other_line(shown: Line, at: Int)
 
@@ -125,7 +126,7 @@ pub fn apply(program: [Line], parts: [Part]) -> Change {
   claim if succeeds { turns_into(program, parts, lines_after(result.lines)) }
 
   claim if succeeds { has_one_place(program, parts.map(pattern_of)) }
-  claim if fails Mismatch.no_place(_) | Mismatch.two_places(_, _, _) {
+  claim if fails Mismatch.no_place(_, _) | Mismatch.two_places(_, _, _) {
     not has_one_place(program, parts.map(pattern_of))
       or has_two_places(program, unchanged_patterns(parts))
   }
@@ -157,7 +158,7 @@ pub fn apply(program: [Line], parts: [Part]) -> Change {
   patterns = parts.map(pattern_of)
   match placing.search(program, patterns) {
     :one_place(starts) => fill_in(program, parts, starts)
-    :no_place(part) => fail Mismatch.no_place(patterns[part])
+    :no_place(part) => fail Mismatch.no_place(patterns, part)
     :two_places(part, first, second) => fail Mismatch.two_places(patterns[part], first, second)
   }
 }

@@ -19,7 +19,7 @@ test "code that's left out stays as it was" {
 }
 
 test "a snippet that doesn't fit says why" {
-  expect applied("a", " b\n+x") fails :no_place(_)
+  expect applied("a", " b\n+x") fails :no_place(_, 0)
   expect applied("a\na", " a\n+x") fails :two_places(_, 0, 1)
   expect applied("a\n b", " a\n-b") fails :removes_other_line(Line { text: "b", .. }, 1)
 }

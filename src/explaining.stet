@@ -1,4 +1,5 @@
 // Tells a lesson's author why a snippet doesn't apply.
+import ./blaming
 import ./following { Stop }
 import ./placing { Pattern }
 import ./snippets { Line, Origin }
@@ -11,7 +12,7 @@ fn explain_reason(stop: Stop) -> Text {
     :unmarked(line) => {
       "There's no mark on {shown(line)}. Begin it with `+`, `-` or a space, or write `...` alone."
     }
-    :mismatch(:no_place(pattern)) => explain_no_place(stop.lines, pattern)
+    :mismatch(:no_place(patterns, part)) => explain_no_place(stop.lines, patterns, part)
     :mismatch(:two_places(pattern, first, second)) => explain_two_places(pattern, first, second)
     :mismatch(:removes_other_line(line, at)) => {
       "The line to remove isn't there. {difference(stop.lines, line, at)}"
@@ -27,22 +28,34 @@ fn explain_two_places(pattern: Pattern, first: Int, second: Int) -> Text {
   "The code that starts at {shown(top.line)} matches at both {places}. Show more unchanged lines."
 }
 
-fn explain_no_place(program: [Line], pattern: Pattern) -> Text {
+fn explain_no_place(program: [Line], patterns: [Pattern], part: Int) -> Text {
   if program.is_empty() {
     return "This snippet shows existing code, but the program is empty. Is the starter file missing?"
   }
 
-  // A pattern with no lines matches anywhere, so this one has some.
-  code = "The code that starts at {shown(pattern.lines[0].line)}"
-  if placing.first_match(program, pattern, 0, program.size) is some(start) {
-    return "{code} is at line {start + 1} of the program, which isn't below the code before the `...`."
+  pattern = patterns[part]
+  if placing.first_match(program, pattern, 0, program.size) is none {
+    return explain_missing(program, pattern)
   }
 
+  match blaming.blame(program, patterns, part) {
+    :order(start) => {
+      "{code_of(pattern)} is at line {start + 1} of the program, which isn't below the code before the `...`."
+    }
+    :missing_part(missing) => explain_missing(program, missing)
+    :missing_line(line) => "The line to remove, {shown(line)}, isn't in the program."
+  }
+}
+
+// A pattern with no lines matches anywhere, so one that's at fault has some.
+fn code_of(pattern: Pattern) -> Text { "The code that starts at {shown(pattern.lines[0].line)}" }
+
+fn explain_missing(program: [Line], pattern: Pattern) -> Text {
   if pattern.lines.first_where(marked => is_indented_dots(program, marked.line)) is some(dots) {
     return "To leave code out, move {shown(dots.line)} to the left edge, with no mark."
   }
 
-  start = closest_start(program, pattern) else return "{code} isn't in the program."
+  start = closest_start(program, pattern) else return "{code_of(pattern)} isn't in the program."
   for offset, marked in pattern.lines {
     if program.get(start + offset)?.text != marked.line.text {
       return "This snippet matches no place. {difference(program, marked.line, start + offset)}"
