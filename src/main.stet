@@ -140,11 +140,8 @@ fn chosen_file(options: Options, lesson: Lesson, number: Int) -> Text {
     (none, true) => "this lesson names its files, so --checkpoint needs --file NAME"
     (some(_), false) => "this lesson names no files, so --file can't be used"
     (some(name), true) => {
-      if checkpoints.named_by(number, lesson.files(left_out: Set()))
-          .any(file => file.name == name) {
-        return name
-      }
-
+      files = lesson.files(left_out: Set())
+      if checkpoints.named_by(number, files).any(file => file.name == name) { return name }
       "no snippet has named `{name}` by step {number}"
     }
   }

@@ -67,14 +67,9 @@ pub fn Reader.read(edit self, written: Str, line_number: Int) -> LineKind {
   is_text = is_plain_text(content) and not begins_html and not begins_span
 
   // Marks that can't interrupt a paragraph neither begin a list's item nor end one.
-  has_idle_marks = fence is none
-    and not begins_html
-    and not begins_span
-    and if opened.first() is some(:indent) {
-      @is_nested()
-    } else {
-      is_inside and is_idle_bullet(rest)
-    }
+  is_too_deep = @is_nested() and opened.first() == :indent
+  begins_block = fence is not none or begins_html or begins_span
+  has_idle_marks = (is_too_deep or is_inside and is_idle_bullet(rest)) and not begins_block
 
   // A paragraph's later lines needn't have its margin.
   if (is_text and follows_text or has_idle_marks) and edit @open is :paragraph(lines) {
@@ -227,8 +222,7 @@ fn bullet_width(line: Str) -> Int? {
   if spaces is 1..=4 { end } else { at + 2 }
 }
 
-// Right below a paragraph's text, a list can't begin with an empty item, or at a number other
-// than 1.
+// An item can't interrupt a paragraph if it's empty, or has a number other than 1.
 fn is_idle_bullet(line: Str) -> Bool {
   width = bullet_width(line) else return false
   start = line.skip(0, " ")
