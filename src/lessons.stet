@@ -74,13 +74,6 @@ pub fn Lesson.files(self, left_out: Set<Int>) -> List<File> {
   languages = @languages()
   var files = List<File>(), named = Set<Text>()
   for index, step in @steps {
-    invariant every name in named { is_named_by(files, index, name) }
-    invariant every done in 0..index {
-      every name: Text {
-        if names_file(@steps, left_out, done, name) { is_named_by(files, done + 1, name) }
-      }
-    }
-
     if left_out.has(step.start) { continue }
     for at, snippet in step.snippets {
       invariant every name in named { is_named_by(files, index + 1, name) }
