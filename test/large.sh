@@ -86,3 +86,33 @@ awk 'BEGIN {
 "$PROGRAM" lesson.md --pupil > out
 [ "$(grep -c '^\*\*Checkpoint' out)" = 50000 ]
 [ "$(grep -c secret out)" = 0 ]
+
+# A list of 50,000 steps has a picture in each. Only the last definition is one that the pupil needs.
+awk 'BEGIN {
+  for (i = 100001; i <= 150000; i++) {
+    print i ". ![Cat][cat " i "]\n\n\t\t# Step\n\t\t```diff\n\t\t```\n\t\t[CAT " i - 1 "]: a.png"
+  }
+
+  print "# **Teacher:**"
+  for (i = 100001; i <= 150000; i++) print "[cat " i "]: a.png"
+}' > lesson.md
+
+"$PROGRAM" lesson.md > out
+[ "$(grep -c '^[[:blank:]][[:blank:]]\*\*Checkpoint' out)" = 49999 ]
+code=0
+"$PROGRAM" lesson.md --pupil > out 2> err || code=$?
+[ "$code" = 2 ]
+grep -qF 'lesson.md:350001: --pupil would leave out this definition' err
+
+# A snippet's 50,000 parts all begin alike, and are in reverse order.
+awk 'BEGIN { for (i = 1; i <= 50000; i++) print "wait()\ngo(" i ")" }' > starter
+awk 'BEGIN {
+  print "```diff"
+  for (i = 50000; i >= 1; i--) print "-wait()\n go(" i ")\n..."
+  print "```"
+}' > lesson.md
+
+code=0
+"$PROGRAM" lesson.md --starter starter > out 2> err || code=$?
+[ "$code" = 1 ]
+grep -qF '`wait()` (lesson line 5) is at line 99997 of the program' err
