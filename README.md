@@ -103,16 +103,38 @@ definition out of the teacher's section.
 
 ## Limits
 
-- A snippet is applied even if it's indented as an example, or hidden by an attribute or a style
-  sheet. To show one without applying it, label it `text`. To hide one, put it in an HTML comment.
-- Marks in a block labelled just `python` aren't followed, and there's no warning. Write
-  `diff python`.
-- A list of steps shares one checkpoint, even if its items begin like `1. ## One`. For a checkpoint
-  after each, give each a heading on a line of its own.
+These can leak a teacher's notes, with no warning:
+
+- No teacher's section begins at a heading after a bullet or a `>`, an underlined heading in a list,
+  an HTML heading such as `<h2>`, or one with a no-break space before `Teacher:`. Put a blank line
+  between an HTML tag and an indented heading.
+- A section can end early at a `#` line in a block of HTML, such as a comment in `<div><code>`. So
+  it can at `---` right below a table, or below a link's definition that takes several lines.
+- `--save` copies all of the starter folder, so keep the lesson and its solutions elsewhere.
+
+These can lose or spoil the pupil's text:
+
+- A teacher's section takes everything up to the heading that ends it, including a list's later
+  items, and `<h2>` doesn't end one. So `# Teacher:` above steps headed `##` cuts them all.
+- Front matter that begins with `teacher:` is read as a teacher's heading.
 - Nothing is printed in place of a teacher's section. So keep a blank line above its heading if the
   next one is underlined, and don't close a `<details>` in it that was opened above it.
+- A link's definition is cut with no warning if its target is on the next line.
+- A checkpoint goes right above the next heading, even if that's inside a folded `<details>`.
+
+These can skip or misplace a change:
+
+- Marks in a block labelled just `python` aren't followed, and nor are those in `js file=a.js diff`.
+  Begin with `diff`.
+- `File=b.js` and `file = b.js` name no file, so the snippet continues the previous one's.
+- In a block of HTML, `<script>` and the like hide everything up to their closing tag, even in
+  backticks. And a divider such as `~~~ * ~~~`, which isn't just `~`, opens a code block.
+- A snippet is applied even if it's indented as an example, or hidden by an attribute or a style
+  sheet. To show one without applying it, label it `text`. To hide one, put it in an HTML comment.
+- A list of steps shares one checkpoint, even if its items begin like `1. ## One`. For a checkpoint
+  after each, give each a heading on a line of its own.
 - The printed lesson isn't input, so edit and run the original. A lesson that already has printed
-  checkpoints is refused, since they may be out of date.
+  checkpoints is refused, since they may be out of date. An old hint is printed unchecked.
 
 ## What's proved, and what's tested
 
@@ -151,8 +173,15 @@ The pupil's copy:
 - The check for `--pupil` fails exactly when a pupil's step would start from code other than the
   pupil's last checkpoint, or the starter if there's none.
 - If that check passes, every line of code in a pupil's checkpoint came in that starter file, or is a
-  `+` line for that file in one of the pupil's steps so far. But the checkpoint also shows any file
-  that a teacher's snippet has named by then.
+  `+` line for that file in one of the pupil's steps so far.
+- The list of files for the pupil's checkpoints and folders counts each one from the first of the
+  pupil's steps that has a snippet for it, and has no others.
+
+Explaining a mismatch, where a part has a place, but not below the parts before it:
+
+- The order is found to be at fault exactly when every part is in the file, with its removed lines,
+  and that part is then at the line found for it. A part or a line that's found to be missing is
+  nowhere in the file.
 
 Saving:
 
@@ -165,9 +194,12 @@ The proofs stop short of what's read, printed and written. These are only tested
 - **Finding the steps and snippets in the Markdown,** with their fences and margins, and so whether
   the pupil sees a snippet. Lessons are generated from known headings, snippets, illustrations and
   HTML, in nested lists and quotes. Some are compared with a slow model that tries every place. No
-  test compares them with a Markdown renderer, and REVIEWS.md lists headings that are misread.
-- **Refusing an unclear label or a printed checkpoint.** Labels are generated from known words, and
-  each lesson that's printed for the model is read a second time.
+  test compares them with a Markdown renderer.
+- **Refusing an unclear label, a row of `~` in HTML or a printed checkpoint.** Labels and rows are
+  generated, and each lesson that's printed for the model, with its headings in lists or not, is read
+  a second time.
+- **Links' definitions:** recognizing them, and refusing `--pupil` if the pupil needs one that's cut.
+  Lessons are generated from known definitions, near misses and uses of labels.
 - **Names.** Which file a snippet is for, and which names are refused, by examples. Clashes are
   compared with the rule as written, on every short list of some awkward names.
 - **The words of a hint.** A simulated pupil follows them on the model's lessons, and checks each
@@ -177,14 +209,16 @@ The proofs stop short of what's read, printed and written. These are only tested
   lessons, of one file and of several.
 - **The pupil's copy:** each heading's level, whether it's the teacher's, leaving out a teacher's
   hints and checkpoints, and refusing the lesson when the check fails. The model checks the whole
-  copy of generated lessons, and the simulated pupil follows just that copy's hints. A misread heading
-  can leave the teacher's notes in, so read the copy before you give it out.
+  copy of generated lessons, and the simulated pupil follows just that copy's hints. Other generated
+  lessons check which files its checkpoints show and save. A misread heading can leave the teacher's
+  notes in, so read the copy before you give it out.
 - **Saving:** that every verified step that's printed gets a folder, that it holds that step's
   checkpoint and all the files named so far, and writing it to the disk. These are tried by examples,
   with two runs at once, and with simulated kills, power cuts and disk failures. The model checks
   which files are gathered. As the program runs, its limits in package.stet deny any write outside
   `--save`'s folder.
-- **Explanations of a mismatch,** what `--checkpoint` prints, reading the files, the options and exit
-  codes, by examples.
+- **The words of a mismatch's explanation,** by examples. For generated mismatches, each line of the
+  program that they give is looked up.
+- **What `--checkpoint` prints,** reading the files, the options and exit codes, by examples.
 
 Indexes and arithmetic are checked at run time where they aren't proved.

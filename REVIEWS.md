@@ -1,5 +1,8 @@
 # Reviews
 
+Each review describes the commit that it names, and some of its findings have been fixed since.
+README.md gives today's limits.
+
 ## 2027-01-08, of commit 888c557
 
 I found two bugs, both in finding headings. Each can put the teacher's notes in the pupil's copy,
