@@ -35,8 +35,9 @@ None.
 - Lessons are Markdown, read as CommonMark, except that a snippet counts however far it's indented,
   and in a block of HTML. So does a `#` heading in such a block, if it's indented by at most three
   spaces.
-- A heading after a bullet or a `>` begins no step, and nor does an underlined heading in a list. A
-  `#` heading on its own line in a list's item counts whenever CommonMark shows it, with tabs too.
+- A heading after a bullet or a `>` begins no step, and nor does an underlined heading in a list, or
+  one with a line that looks like a list's item.
+- A `#` heading on its own line in a list's item counts whenever CommonMark shows it, with tabs too.
 - A name is a word of a snippet's opening line that begins with `file=`, in lower case. White space
   separates words, even in quotes. The language is read as if that word weren't there, so it may
   come before or after it.
