@@ -27,94 +27,85 @@ None.
 
 ## Other rules
 
-- Removed lines break no tie: where the unchanged lines match two places, the snippet is refused. A
-  removed line between two unchanged ones only says how far apart they are. A part with no unchanged
-  lines is placed by its removed lines, which have to match exactly one place.
-- Added lines with nothing beside them are refused, even after a `...`, unless they have only one
-  place, as in an empty program.
-- Lessons are Markdown, read as CommonMark, except that a snippet counts however far it's indented,
-  and in a block of HTML. So does a `#` heading in such a block, if it's indented by at most three
-  spaces.
-- A heading after a bullet or a `>` begins no step, and nor does an underlined heading in a list, or
-  one with a line that looks like a list's item.
-- A `#` heading on its own line in a list's item counts whenever CommonMark shows it, with tabs too.
-- A name is a word of a snippet's opening line that begins with `file=`, in lower case. White space
-  separates words, even in quotes. The language is read as if that word weren't there, so it may
-  come before or after it.
-- A bad name counts as a name, so a first snippet that has none is reported before it.
-- Only whole names clash, so `CSS/a.css` and `css/b.css` don't.
-- Two starter files that clash only with each other are accepted and saved. On a disk that ignores
-  case, saving then exits with 3.
-- The starter folder may itself be a link. Its empty folders clash with nothing, and aren't saved.
-  Its files may have any names. Each one that a snippet names has to be text, even after a mismatch.
-- A starter's file is saved byte for byte until the step that first names it. Saved files get the
-  usual permissions of a new file, and not the starter's.
-- `--save` makes nothing outside DIR, so it exits with 3 if there's no folder to make DIR in. If
-  no step is verified, DIR is empty. A starter's file that can't be read is refused.
-- If saving fails, the lesson is still printed, and the folders that were finished stay. Exit code 3
-  outranks a mismatch's 1. A kill or a failing disk may leave a hidden, unfinished folder in DIR.
-- `--file` has to match a name's case. One that hasn't been named by step N is refused, even if that
-  step isn't verified.
-- Checkpoints are numbered from 1, counting only the sections that have snippets, whatever numbers
-  their headings have. Snippets before the first heading make a step too.
-- A step with a mismatch has no checkpoint. Its snippets before the mismatch keep their hints. Those
-  after it aren't tried, and each has an unverified mark, placed and indented as its hint would have
-  been. A later step has just one mark, below its heading. Standard error counts only those steps.
-- A snippet's line that has no mark is a mismatch.
-- `…` leaves code out as `...` does. After a mark, either one is ordinary code.
-- White space at the end of a line has to match too, and a tab never matches spaces.
-- A snippet opens with `diff`, in any case, alone or before white space or a `-`. Snippets in lists
-  and quotes count.
-- A word in a label is a whole run of letters, of any alphabet and in any case. So `PATCH2` is
-  refused, and `dispatch` and `différence` are illustrations. A label is refused wherever a snippet
-  would count, even if its block is indented.
-- A code block's closing fence has to be in the same list item or quote. An illustration that has
-  none ends with its item, its quote or its indented code. It's refused as never closed if it first
-  runs into a fence like its own that opens a snippet, or is labelled `diff` or `patch`.
-- Each line of a quoted snippet needs the margin of its opening fence, with any space after `>`.
-- Snippets and headings in an HTML comment are skipped, since the pupil never sees them. The comment
-  has to begin a line, be on the line where another ends, or be in a block of HTML such as
-  `<details>` or a tag on a line of its own. The same goes for `<pre>`, `<script>`, `<style>` and
-  `<textarea>`. Any of these that begins in indented code hides nothing below that code, and a
-  `<!--` in a sentence hides no code block. Only comments and those four elements hide a snippet.
-- A lesson is refused with exit code 2, and isn't printed, if it has no snippets, a code block, a
-  comment or one of those elements that never ends, or a snippet's line that's outside its block's
-  indentation.
-- So is a lesson that has, as a whole line, either sentence with which the command introduces a
-  checkpoint, with any number. White space around it makes no difference, but a line that's quoted,
-  or has other words, is ordinary text.
-- So is one in which a row of just `~` would open a code block inside a block of HTML. A row that
-  closes a code block doesn't count, and nor does HTML in indented code.
-- Otherwise a label or a checkpoint's sentence doesn't count inside a fenced code block, or in the
-  HTML where snippets are skipped.
-- Where a heading is in a list's item, the checkpoint above it and any unverified mark below it have
-  its indentation, even if `--pupil` cuts the heading. Empty lines stay empty. No blank line is put
-  between a checkpoint and a bullet that's alone on its line, since that would end the item.
-- Of several lines to refuse, the first is reported, even with `--checkpoint`. Reading stops there,
-  so a name below it doesn't make the first snippet's name missing.
-- A hint's line numbers are those that the pupil sees after making the changes above it.
-- `--checkpoint N` succeeds if that step is verified, even if a later one has a mismatch. If it
-  isn't, no program is printed, and the exit code is 1.
-- A mismatch is also reported on standard error, with the line where its snippet begins.
-- If a part has a place, but not below the parts before it, the order is blamed only if every part,
-  with its removed lines, is in the file. Otherwise the first part that isn't there is explained, by
-  its first removed line that's nowhere in the file, if it has one. Indentation counts here too.
-- Hints and marks that are already in a lesson are kept as its text, and aren't checked.
-- White space after a heading's first `*` or `_` is ignored too, so `## * Teacher:` is a teacher's.
-- An underlined heading's text begins on the first line of its paragraph that isn't a link's
-  definition. Only definitions written on one line count.
-- The pupil's copy is the usual printed lesson with the teacher's sections cut out. So the blank line
-  below a checkpoint stays, even if only a teacher's section follows it.
-- A teacher's snippets are checked and applied with `--pupil` too, and a mismatch in one is reported
-  on standard error. A teacher's step has no hints, marks, checkpoint or saved folder, and the other
-  steps keep their numbers.
-- With `--pupil`, files are listed in the order that the pupil's snippets name them. A file's language
-  may still come from a teacher's snippet.
-- `--pupil` is refused if a pupil's step would be tried on code that teacher's snippets have left
-  changed, in any file, even if that step has a mismatch. A flaw in the lesson's Markdown or names
-  is reported first. The line given is that of the first snippet with a `+` or `-` line since a step
-  last ended with the pupil's code.
-- For a lost definition, the first such line is given. Every other refusal comes first, even those of
-  `--save`. A `[label]` counts in backticks, comments and other HTML, but not in indented code. As in
-  CommonMark, labels match whatever their spacing, and a definition may be in a list or a quote.
-- Files are UTF-8. A byte-order mark is dropped, and every line is printed with a plain line feed.
+These are the ones that neither SPEC.md nor README.md gives.
+
+### Reading a lesson
+
+- **Text.** Files are UTF-8. A byte-order mark is dropped, and lines are printed with plain line
+  feeds. Lessons are read as CommonMark, except as said here or in README.md.
+- **Headings.** A `#` heading on its own line counts in a list's item whenever CommonMark shows it,
+  and in a block of HTML if it's indented by at most three spaces. An underlined heading's text begins
+  below any one-line definitions of links, and it doesn't count if a line looks like a list's item.
+  White space after a leading `*` or `_` is ignored, so `## * Teacher:` is a teacher's.
+- **Labels.** A snippet opens with `diff`, in any case, alone or before white space or a `-`. An
+  unclear label is refused wherever a snippet would count. Its words are whole runs of letters, of any
+  alphabet and in any case, so `PATCH2` is refused, and `dispatch` and `différence` aren't.
+- **Code blocks.** A snippet counts in a block of HTML too. Each of its lines needs the margin of its
+  opening fence, with any space after `>`. A closing fence has to be in the same list item or quote.
+  An illustration that has none ends with its item, quote or indented code, but counts as never closed
+  if it first runs into a fence like its own that opens a snippet or has an unclear label.
+- **Hidden text.** Snippets, labels, headings and printed checkpoints don't count inside a fenced code
+  block, a comment, `<pre>`, `<script>`, `<style>` or `<textarea>`. Those last five have to begin a
+  line, be on the line where another ends, or be in a block of HTML. One that begins in indented code
+  hides nothing below that code.
+- **Names.** White space separates an opening line's words, even in quotes, and the language may come
+  before or after `file=NAME`. Only whole names clash, so `CSS/a.css` and `css/b.css` don't.
+- **A starter folder** may itself be a link, and its empty folders are ignored. Its files may have any
+  names, even ones that clash with each other. Each that a snippet names has to be text, even after a
+  mismatch.
+
+### Following the snippets
+
+- **Matching.** White space at the end of a line has to match too, and a tab never matches spaces.
+  `…` leaves code out as `...` does, but after a mark either is ordinary code.
+- **One place.** Removed lines break no tie. One between two unchanged lines only says how far apart
+  they are. Added lines with nothing beside them are a mismatch, even after a `...`, unless they have
+  only one place, as in an empty program.
+- **Explanations.** If a part is out of order but some part isn't in the file, the first missing one
+  is explained, by its first removed line that's nowhere in the file, if it has one. Indentation
+  counts here too.
+
+### Printing
+
+- **Numbers.** Checkpoints are numbered from 1, counting only the sections that have snippets.
+  Snippets before the first heading make a step too. A hint's line numbers are those that the pupil
+  sees after making the changes above it.
+- **A mismatch's step** has no checkpoint. Its earlier snippets keep their hints, and each later one
+  has an unverified mark where its hint would be. A later step has just one mark, below its heading.
+  Standard error gives the line where the snippet begins, and counts only the later steps.
+- **In a list's item,** the checkpoint above a heading and any mark below it have the heading's
+  indentation, even if `--pupil` cuts the heading. Empty lines stay empty. No blank line is put between
+  a checkpoint and a bullet that's alone on its line, since that would end the item.
+- **`--checkpoint N`** succeeds if that step is verified, even if a later one has a mismatch.
+  Otherwise it prints no program, and exits with 1. `--file` has to match a name's case, and one that
+  hasn't been named by step N is refused, even if that step isn't verified.
+- **The pupil's copy** is the usual printed lesson with the teacher's sections cut out. So steps keep
+  their numbers, the blank line below a checkpoint stays, a file's language may come from a teacher's
+  snippet, and a mismatch in one is still on standard error. But files are listed in the order that
+  the pupil's snippets name them.
+
+### Saving
+
+- **What's saved.** A starter's file is saved byte for byte until the step that first names it. Files
+  get a new file's permissions, and not the starter's. If no step is verified, DIR is empty.
+- **If saving fails,** the lesson is still printed, and exit code 3 outranks a mismatch's 1. It fails
+  if there's no folder to make DIR in, or if two starter files clash on a disk that ignores case. A
+  kill or a failing disk may leave a hidden, unfinished folder in DIR.
+
+### Refusals
+
+Each exits with 2. If several apply, the first of these wins.
+
+1. **The lesson** has no snippets, or has a flaw. Besides those in README.md, the flaws are a code
+   block or hidden text that never ends, a snippet's line outside its margin, two names on one
+   snippet, and a row of just `~` that would open a code block in a block of HTML that isn't indented
+   code. A printed checkpoint is either of the command's own sentences, with any number, as a whole
+   line apart from white space. The first flaw is reported, even with `--checkpoint`, and a name below
+   it isn't read. A bad name counts as a name, so a first snippet that has none is reported before it.
+2. **`--pupil` would hide a teacher's change,** even if the pupil's step has a mismatch. The line
+   given is that of the first snippet with a `+` or `-` line since a step last ended with the pupil's
+   code.
+3. **`--save`** can't read a starter's file, or DIR is inside the starter folder, or already exists.
+4. **`--pupil` would lose a definition,** and the first such line is given. A `[label]` counts in
+   backticks, comments and other HTML, but not in indented code. As in CommonMark, labels match
+   whatever their spacing, and a definition may be in a list or a quote.
