@@ -1745,3 +1745,78 @@ test "a snippet with `...` that removes a line that's gone is told so" with scen
     expect run_command("lesson.md") == CommandResult { exit_code: 1, stdout, stderr }
   })
 }
+
+// Expects this explanation for a lesson of one snippet, whose first line is the lesson's fourth.
+fn expect_mismatch(starter: Str, snippet: Str, reason: Str) {
+  lesson = "## Turn\n\n```diff python\n{snippet}\n```\n"
+  stdout = "{lesson}\n> **Mismatch:** {reason}\n"
+  stderr = "addup: lesson.md:3: mismatch in \"Turn\"\n{reason}\n"
+  with_files(lesson, starter, () => {
+    expect run_command("lesson.md --starter start.py")
+      == CommandResult { exit_code: 1, stdout, stderr }
+  })
+}
+
+test "two places are both named, even if the removed line is at only one" with scenarios {
+  (starter, snippet, second) = each(
+    ("go()\nleft()\ngo()\nstop()\n", " go()\n-left()\n+right()", 3),
+    ("go()\nleft()\nend()\ngo()\nstop()\nend()\n", " go()\n-left()\n end()", 4),
+  )
+  reason = "The code that starts at `go()` (lesson line 4) matches at both lines 1 and {second} of "
+    + "the program. Show more unchanged lines."
+  expect_mismatch(starter, snippet, reason)
+}
+
+test "a starter's tab doesn't match a snippet's spaces" with scenarios {
+  reason = "This snippet matches no place. It expects `left()` (lesson line 5), but line 2 of the "
+    + "program starts with 1 tab instead of 4 spaces. That line comes from starter line 2."
+  expect_mismatch("def spin():\n\tleft()\n", " def spin():\n     left()\n+    go()", reason)
+}
+
+test "a checkpoint of files that were saved on Windows has plain line feeds" with scenarios {
+  lesson = "\u{feff}## One\n\n```diff\n a\n+x\n…\n-c\n```\n\n## Two\n\n```diff\n z\n```\n"
+  with_files(lesson.replace("\n", "\r\n"), "\u{feff}a\r\nb\r\nc\r\n", () => {
+    expect run_command("lesson.md --starter start.py --checkpoint 1")
+      == CommandResult { stdout: "a\nx\nb\n" }
+  })
+}
+
+test "--pupil is refused for a teacher's change even if nothing is to be saved" with scenarios {
+  with_files("{adds_a}{answers_b}## Two\n\n```diff\n b\n+c\n```\n", "", () => {
+    expect run_command("lesson.md --pupil") == refusal("lesson.md:9: {unseen_change}")
+  })
+}
+
+test "the pupil's copy is printed even if saving fails" with scenarios {
+  stdout = printed_a.trim_suffix("\n")
+  stderr = "addup: saving failed: gone/out: no such file or folder\n"
+  with_files("## Teacher: aims\n\nTyping.\n\n{adds_a.trim_suffix("\n")}", "", () => {
+    expect run_saving("lesson.md --pupil --save gone/out")
+      == (CommandResult { exit_code: 3, stdout, stderr }, Files())
+    expect not is_folder("gone")
+  })
+}
+
+test "a lost definition comes after a folder that exists, and before one that can't be made"
+    with scenarios {
+  lesson = "# Cats\n\n![A cat][cat]\n\n```diff\n+a\n```\n\n## Teacher: timing\n\n[cat]: cat.png\n"
+  with_files(lesson, "", () => {
+    write_file("out/old.txt", "old\n")
+    expect run_saving("lesson.md --pupil --save out") == (refusal("out: {already_exists}"), Files())
+    expect run_saving("lesson.md --pupil --save gone/out")
+      == (refusal("lesson.md:11: {lost_link}"), Files())
+    expect not is_folder("gone")
+  })
+}
+
+test "a folder that can't even be looked up is a failure to save, and no refusal" with scenarios {
+  command = "lesson.md{each("", " -s start")}"
+  with_folder(cat_lesson.replace("```diff", "```diff file=a"), () => {
+    make_link("circle", "circle")
+    (outcome, saved) = run_saving("{command} --save circle/out")
+    expect (outcome.exit_code, outcome.stdout, saved) == (3, run_command(command).stdout, Files())
+    expect outcome.stderr.starts_with("addup: saving failed: ")
+    expect run_command("{command} --pupil --save circle/out")
+      == refusal("lesson.md:14: {lost_link}")
+  })
+}

@@ -71,3 +71,9 @@ test "a heading that can't begin a step neither begins nor ends a section" {
   expect kept(text.replace("TITLE", "Teacher: a")) == text.replace("TITLE", "Teacher: a")
   expect kept("## Teacher: a\n\n{text}\n\nb") == ""
 }
+
+// README.md gives this as a limit. CommonMark shows the heading.
+test "an indented heading is missed after a comment that's too far right below a paragraph" {
+  text = "- a\n      <!-- x -->\nlazy\n    # Teacher: x"
+  expect kept(text) == text
+}
