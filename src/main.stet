@@ -1,16 +1,16 @@
 // addup LESSON [--starter PATH] [--checkpoint N [--file NAME] | [--pupil] [--save DIR]]
 //
-// Reads the files and prints and saves the result. Only this module and `folders` use ports.
+// Prints and saves the result. Only this module, `reading` and `folders` use ports.
 import cli
 import io
 import ./checkpoints
 import ./explaining
+import ./failures { Failure, refusal, refusal_at, unusable }
 import ./folders
 import ./following { Outcome, has_all_hints }
-import ./lessons { Lesson }
 import ./names { unnamed }
 import ./printing
-import ./snippets { Program }
+import ./reading { Inputs }
 import ./teachers
 import ./wording
 
@@ -36,79 +36,9 @@ Options is cli.Cli {
   pupil as "--pupil"
 }
 
-table Trouble | exit_code: u8 {
-  mismatch    | 1
-  bad_input   | 2
-  lost_output | 3
-}
-
 // Only `folders` writes, and it saves no checkpoint until this run has made a folder for them.
 claim never uses files except [files.read, folders.create, folders.save]
 claim before folders.save(_, _, _) { folders.create returned _ }
-
-data Failure { trouble: Trouble, message: Text }
-
-fn unusable(error: io.Error) -> Failure {
-  Failure { trouble: :bad_input, message: error.unquoted() }
-}
-
-// Some editors begin a file with a byte-order mark, which isn't part of its first line.
-fn without_mark(text: Str) -> Text { text.trim_prefix("\u{feff}") }
-
-fn read_text(file: cli.File) -> Text {
-  without_mark(io.read_text(file.path())) catch e { fail unusable(e) }
-}
-
-fn read_lesson(file: cli.File, starter_names: [Text]) -> Lesson {
-  text = read_text(file)
-  lesson = lessons.parse(text, starter_names) catch e {
-    fail Failure { trouble: :bad_input, message: "{file.text()}:{e.line_number}: {e.flaw.message}" }
-  }
-
-  // Passing would tell the author that the lesson was checked.
-  if lesson.steps.is_empty() {
-    message = "{file.text()}: there are no snippets, which are code blocks that begin with ```diff"
-    fail Failure { trouble: :bad_input, message }
-  }
-
-  lesson
-}
-
-// Returns no names unless the starter is a folder.
-fn list_starter(starter: cli.File?) -> Set<Text> {
-  given = starter else return Set()
-  stat = io.stat(given.path()) catch e { fail unusable(e) }
-  if stat?.kind != :folder { return Set() }
-
-  Set.of(folders.list_files(io.Folder.open_to_read(given.path()))) catch e {
-    match e {
-      io.Error(error) => fail unusable(error)
-      folders.NotPlain(odd) => {
-        message = "{odd.path}: a starter can only have plain files and folders"
-        fail Failure { trouble: :bad_input, message }
-      }
-    }
-  }
-}
-
-// Reads just the files that the lesson changes, since the others needn't be text.
-fn read_starter(starter: cli.File?, starter_names: Set<Text>, lesson: Lesson) -> Program {
-  var program = Program {}
-  given = starter else return program
-  if not lesson.has_names() {
-    program.files[unnamed] = snippets.starter_lines(read_text(given))
-    return program
-  }
-
-  folder = io.Folder.open_to_read(given.path()) catch e { fail unusable(e) }
-  for file in lesson.files(left_out: Set()) {
-    if not starter_names.has(file.name) { continue }
-    text = folder.read_text(file.name) catch e { fail unusable(e) }
-    program.files[file.name] = snippets.starter_lines(without_mark(text))
-  }
-
-  program
-}
 
 fn print(text: Str) {
   io.with_stdout(add => add(text)) catch e {
@@ -116,15 +46,15 @@ fn print(text: Str) {
   }
 }
 
-fn fail_at_mismatch(file: cli.File, lesson: Lesson, outcomes: [Outcome]) {
+fn fail_at_mismatch(inputs: Inputs, outcomes: [Outcome]) {
   for index, outcome in outcomes {
     :stopped(stop) = outcome else continue
-    step = lesson.steps[index]
-    var message = "{file.text()}:{step.snippets[stop.snippet].start + 1}: mismatch"
+    step = inputs.lesson.steps[index]
+    var message = "{inputs.lesson_path}:{step.snippets[stop.snippet].start + 1}: mismatch"
     if step.title is some(title) { message.add(" in \"{title}\"") }
     message.add("\n{explaining.explain(stop)}")
 
-    later = lesson.steps.size - index - 1
+    later = inputs.lesson.steps.size - index - 1
     if later > 0 {
       message.add("\n{later.with_noun("later step is", "later steps are")} unverified.")
     }
@@ -134,49 +64,44 @@ fn fail_at_mismatch(file: cli.File, lesson: Lesson, outcomes: [Outcome]) {
 }
 
 // Returns the name of the file that `--checkpoint` should print.
-fn chosen_file(options: Options, lesson: Lesson, number: Int) -> Text {
-  reason = match (options.file, lesson.has_names()) {
+fn chosen_file(inputs: Inputs, number: Int, asked: Text?) -> Text {
+  reason = match (asked, inputs.lesson.has_names()) {
     (none, false) => return unnamed
     (none, true) => "this lesson names its files, so --checkpoint needs --file NAME"
     (some(_), false) => "this lesson names no files, so --file can't be used"
     (some(name), true) => {
-      files = lesson.files(left_out: Set())
+      files = inputs.lesson.files(left_out: Set())
       if checkpoints.named_by(number, files).any(file => file.name == name) { return name }
       "no snippet has named `{name}` by step {number}"
     }
   }
 
-  fail Failure { trouble: :bad_input, message: "{options.lesson.text()}: {reason}" }
+  fail refusal(inputs.lesson_path, reason)
 }
 
-fn print_checkpoint(options: Options, lesson: Lesson, outcomes: [Outcome], number: Int) {
-  file = options.lesson
+fn print_checkpoint(inputs: Inputs, outcomes: [Outcome], number: Int, file: Text?) {
   if not 1 <= number <= outcomes.size {
-    message = "{file.text()}: there's no checkpoint {number}, and the last is {outcomes.size}"
-    fail Failure { trouble: :bad_input, message }
+    reason = "there's no checkpoint {number}, and the last is {outcomes.size}"
+    fail refusal(inputs.lesson_path, reason)
   }
 
-  name = chosen_file(options, lesson, number)
+  name = chosen_file(inputs, number, file)
   if outcomes[number - 1] is :verified(program, _) {
     print(wording.file_text(program.lines(name)))
   } else {
-    fail_at_mismatch(file, lesson, outcomes)
+    fail_at_mismatch(inputs, outcomes)
   }
 }
 
 // Returns the starter folder's files, which saving in `target` mustn't add to.
-fn files_to_copy(
-  starter: cli.File,
-  starter_names: Set<Text>,
-  target: cli.File,
-) -> folders.Contents {
-  contents = folders.read_files(io.Folder.open_to_read(starter.path()), starter_names) catch e {
+fn files_to_copy(source: cli.File, listed: Set<Text>, target: cli.File) -> folders.Contents {
+  contents = folders.read_files(io.Folder.open_to_read(source.path()), listed) catch e {
     fail unusable(e)
   }
 
-  is_inside = io.is_within(target.path(), starter.path()) catch e { fail unsaved(e.unquoted()) }
+  is_inside = io.is_within(target.path(), source.path()) catch e { fail unsaved(e.unquoted()) }
   if is_inside {
-    fail Failure { trouble: :bad_input, message: "{target.text()}: it's inside the starter folder" }
+    fail refusal(target.text(), "it's inside the starter folder")
   }
 
   contents
@@ -188,22 +113,16 @@ fn unsaved(reason: Str) -> Failure {
 
 fn not_created(target: cli.File, error: io.Error) -> Failure {
   if error.reason != :exists { return unsaved(error.unquoted()) }
-  message = "{target.text()}: it already exists, and old checkpoints would pass for new"
-  Failure { trouble: :bad_input, message }
+  refusal(target.text(), "it already exists, and old checkpoints would pass for new")
 }
 
 // Does all that may refuse `--save`, and writes nothing. Returns the starter's files to copy, and
 // the name for the file of a lesson that has no names.
-fn prepare_saving(
-  target: cli.File,
-  starter: cli.File?,
-  starter_names: Set<Text>,
-  lesson: Lesson,
-) -> (folders.Contents, Text) {
+fn prepare_saving(target: cli.File, inputs: Inputs) -> (folders.Contents, Text) {
   var copied = folders.Contents(), lone_name = "program.txt"
-  if starter is some(given) {
-    if lesson.has_names() {
-      copied = files_to_copy(given, starter_names, target)
+  if inputs.starter.source is some(given) {
+    if inputs.lesson.has_names() {
+      copied = files_to_copy(given, inputs.starter.names, target)
     } else {
       lone_name = folders.last_part(given.text())
     }
@@ -213,30 +132,23 @@ fn prepare_saving(
   (copied, lone_name)
 }
 
-fn save_checkpoints(
-  target: cli.File,
-  starter: cli.File?,
-  starter_names: Set<Text>,
-  lesson: Lesson,
-  outcomes: [Outcome],
-  left_out: Set<Int>,
-) {
+fn save_checkpoints(target: cli.File, inputs: Inputs, outcomes: [Outcome], left_out: Set<Int>) {
   // A folder is saved only for a verified step that's printed, under that step's number.
   claim before folders.save(_, name, _) {
     any i in 0..outcomes.size {
       name == "{i + 1}"
         and outcomes[i] is :verified(_, _)
-        and lesson.steps.get(i) is some(step)
+        and inputs.lesson.steps.get(i) is some(step)
         and not left_out.has(step.start)
     }
   }
 
-  (copied, lone_name) = prepare_saving(target, starter, starter_names, lesson)
+  (copied, lone_name) = prepare_saving(target, inputs)
   parent = folders.create(target.path()) catch e { fail not_created(target, e) }
-  files = lesson.files(left_out)
+  files = inputs.lesson.files(left_out)
   for index, outcome in outcomes {
     :verified(program, _) = outcome else break
-    if left_out.has(lesson.steps[index].start) { continue }
+    if left_out.has(inputs.lesson.steps[index].start) { continue }
     name = "{index + 1}"
     contents = checkpoints.folder(index + 1, program, files, copied, lone_name)
     folders.save(parent, name, contents) catch e { fail unsaved("{parent.name_of(name)}: {e}") }
@@ -244,100 +156,75 @@ fn save_checkpoints(
 }
 
 // Returns the indexes of the lines that the pupil's copy leaves out.
-fn cut_for_pupil(
-  file: cli.File,
-  starter: Program,
-  lesson: Lesson,
-  outcomes: [Outcome],
-) -> Set<Int> {
+fn cut_for_pupil(inputs: Inputs, outcomes: [Outcome]) -> Set<Int> {
   proved require every i in 1..outcomes.size {
     if outcomes[i] is :verified(_, _) { outcomes[i - 1] is :verified(_, _) }
   }
 
+  Inputs { lesson_path, lesson, starter } = inputs
   left_out = teachers.section_lines(lesson)
-  index = teachers.unseen_change(starter, lesson.steps, outcomes, left_out) else return left_out
+  index =
+    teachers.unseen_change(starter.program, lesson.steps, outcomes, left_out) else return left_out
   snippet = lesson.steps[index].snippets.first_where(shown => shown.has_changes())
     else panic("only a snippet changes the program")
-  message = "{file.text()}:{snippet.start + 1}: --pupil would leave out this snippet, but a later "
-    + "step builds on its changes: move it out of the teacher's section, or label it `text`"
-  fail Failure { trouble: :bad_input, message }
+  reason = "--pupil would leave out this snippet, but a later step builds on its changes: "
+    + "move it out of the teacher's section, or label it `text`"
+  fail refusal_at(lesson_path, snippet.start + 1, reason)
 }
 
 // Refuses a pupil's copy that would have a broken link. Every other refusal comes first.
-fn fail_at_lost_definition(
-  options: Options,
-  starter_names: Set<Text>,
-  lesson: Lesson,
-  left_out: Set<Int>,
-) {
-  at = teachers.lost_definition(lesson, left_out) else return
+fn fail_at_lost_definition(options: Options, inputs: Inputs, left_out: Set<Int>) {
+  at = teachers.lost_definition(inputs.lesson, left_out) else return
   if options.save is some(target) {
-    _ = prepare_saving(target, options.starter, starter_names, lesson) catch failure {
+    _ = prepare_saving(target, inputs) catch failure {
       // Nothing will be saved, so it doesn't matter if saving would fail.
       if failure.trouble != :lost_output { fail failure }
     }
   }
 
-  message = "{options.lesson.text()}:{at + 1}: --pupil would leave out this definition, but the "
-    + "pupil's text uses its label: move it out of the teacher's section"
-  fail Failure { trouble: :bad_input, message }
+  reason = "--pupil would leave out this definition, but the pupil's text uses its label: "
+    + "move it out of the teacher's section"
+  fail refusal_at(inputs.lesson_path, at + 1, reason)
 }
 
-fn print_lesson(
-  file: cli.File,
-  lesson: Lesson,
-  outcomes: [Outcome],
-  starter_names: Set<Text>,
-  left_out: Set<Int>,
-) {
-  proved require outcomes.size == lesson.steps.size
-  proved require every i, step in lesson.steps { has_all_hints(step, outcomes[i]) }
+fn print_lesson(inputs: Inputs, outcomes: [Outcome], left_out: Set<Int>) {
+  proved require outcomes.size == inputs.lesson.steps.size
+  proved require every i, step in inputs.lesson.steps { has_all_hints(step, outcomes[i]) }
 
-  print(printing.annotate(lesson, outcomes, starter_names, left_out))
-  fail_at_mismatch(file, lesson, outcomes)
+  print(printing.annotate(inputs.lesson, outcomes, inputs.starter.names, left_out))
+  fail_at_mismatch(inputs, outcomes)
 }
 
-fn Failure.report(self) { io.print_error("addup: {@message}") }
+fn report(failure: Failure) { io.print_error("addup: {failure.message}") }
 
 fn run(options: Options) {
-  starter_names = list_starter(options.starter)
-  lesson = read_lesson(options.lesson, starter_names.keys())
-  starter = read_starter(options.starter, starter_names, lesson)
-  outcomes = following.follow(starter, lesson.steps)
+  inputs = reading.read_inputs(options.lesson, options.starter)
+  outcomes = following.follow(inputs.starter.program, inputs.lesson.steps)
   if options.checkpoint is some(number) {
-    return print_checkpoint(options, lesson, outcomes, number)
+    return print_checkpoint(inputs, outcomes, number, options.file)
   }
 
-  left_out = if options.pupil {
-    cut_for_pupil(options.lesson, starter, lesson, outcomes)
-  } else {
-    Set<Int>()
-  }
-
-  fail_at_lost_definition(options, starter_names, lesson, left_out)
+  left_out = if options.pupil { cut_for_pupil(inputs, outcomes) } else { Set<Int>() }
+  fail_at_lost_definition(options, inputs, left_out)
 
   // Saving comes first, since it may be refused, and a closed pipe would end the run.
   if options.save is some(target) {
-    save_checkpoints(
-      target, options.starter, starter_names, lesson, outcomes, left_out,
-    ) catch failure {
+    save_checkpoints(target, inputs, outcomes, left_out) catch failure {
       if failure.trouble == :lost_output {
-        print_lesson(options.lesson, lesson, outcomes, starter_names, left_out) catch other {
-          other.report()
-        }
+        print_lesson(inputs, outcomes, left_out) catch other { report(other) }
       }
 
       fail failure
     }
   }
 
-  print_lesson(options.lesson, lesson, outcomes, starter_names, left_out)
+  print_lesson(inputs, outcomes, left_out)
 }
 
 fn main() -> u8 {
   options = cli.read<Options>("addup") catch e { return cli.report(e) }
   run(options) catch failure {
-    failure.report()
+    report(failure)
     return failure.trouble.exit_code
   }
 

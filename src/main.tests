@@ -3,6 +3,7 @@ import file_details
 import server/scenarios {
   CommandResult, check_concurrent, main_host, run_command, start_command, write_file,
 }
+import ./lessons
 
 fn with_files(lesson: Str, starter: Str, scene: fn()) {
   scenarios.run(
@@ -160,26 +161,26 @@ test "one checkpoint can be printed by itself, if it's verified" with scenarios 
 
     for number in [0, 5, Int.min_value()] {
       expect run_command("lesson.md -s start.py --checkpoint={number}")
-        == refusal("lesson.md: there's no checkpoint {number}, and the last is 4")
+        == refused("lesson.md: there's no checkpoint {number}, and the last is 4")
     }
   })
 }
 
-fn refusal(message: Str) -> CommandResult {
+fn refused(message: Str) -> CommandResult {
   CommandResult { exit_code: 2, stderr: "addup: {message}\n" }
 }
 
 test "input that can't be used prints no lesson" with scenarios {
   with_files(two_steps, "a", () => {
-    expect run_command("gone.md") == refusal("gone.md: no such file or folder")
-    expect run_command("lesson.md -s gone.py") == refusal("gone.py: no such file or folder")
+    expect run_command("gone.md") == refused("gone.md: no such file or folder")
+    expect run_command("lesson.md -s gone.py") == refused("gone.py: no such file or folder")
     expect run_command("start.py")
-      == refusal("start.py: there are no snippets, which are code blocks that begin with ```diff")
+      == refused("start.py: there are no snippets, which are code blocks that begin with ```diff")
 
     write_file("open.md", "# One\n```diff\n+a\n")
-    expect run_command("open.md") == refusal("open.md:2: this code block is never closed")
+    expect run_command("open.md") == refused("open.md:2: this code block is never closed")
     write_file("latin1.py", [u8(0xe9)])
-    expect run_command("lesson.md -s latin1.py") == refusal("latin1.py: it isn't UTF-8 text")
+    expect run_command("lesson.md -s latin1.py") == refused("latin1.py: it isn't UTF-8 text")
     expect run_command("").exit_code == 2
   })
 }
@@ -187,7 +188,7 @@ test "input that can't be used prints no lesson" with scenarios {
 fn expect_refused(lesson: Str, line_number: Int, message: Str) {
   with_files(lesson, "", () => {
     for command in ["lesson.md", "lesson.md --checkpoint 1"] {
-      expect run_command(command) == refusal("lesson.md:{line_number}: {message}")
+      expect run_command(command) == refused("lesson.md:{line_number}: {message}")
     }
   })
 }
@@ -255,7 +256,7 @@ const already_printed = "this lesson already has printed checkpoints, so run the
 test "a printed lesson is refused, since its checkpoints may be out of date" with scenarios {
   with_files(adds_a, "", () => {
     write_file("printed.md", run_command("lesson.md").stdout.replace("+a", "+b"))
-    expect run_command("printed.md") == refusal("printed.md:9: {already_printed}")
+    expect run_command("printed.md") == refused("printed.md:9: {already_printed}")
   })
 }
 
@@ -515,9 +516,9 @@ test "a mismatch in one file leaves every file unverified" with scenarios {
 test "a starter is a folder just when the lesson has names" with scenarios {
   with_folder(game, () => {
     write_file("plain.md", adds_a)
-    expect run_command("plain.md -s start") == refusal("start: it's a folder")
-    expect run_command("lesson.md -s start.py") == refusal("start.py: it isn't a folder")
-    expect run_command("lesson.md -s gone") == refusal("gone: no such file or folder")
+    expect run_command("plain.md -s start") == refused("start: it's a folder")
+    expect run_command("lesson.md -s start.py") == refused("start.py: it isn't a folder")
+    expect run_command("lesson.md -s gone") == refused("gone: no such file or folder")
   })
 }
 
@@ -526,7 +527,7 @@ test "a name that clashes with a starter's file is refused" with scenarios {
   with_folder("## One\n\n```diff css file={name}\n+p \{}\n```\n", () => {
     write_file("start/style.css", "h1 \{}\n")
     expect run_command("lesson.md --starter start")
-      == refusal("lesson.md:3: {lessons.Flaw.clashing_name.message}")
+      == refused("lesson.md:3: {lessons.Flaw.clashing_name.message}")
   })
 }
 
@@ -538,7 +539,7 @@ test "only the starter's files that snippets name have to be text" with scenario
     write_file("start/game.js", "\u{feff}start();\r\n")
     expect run_command("lesson.md -s start").stdout == printed_game
     write_file("start/menu.js", picture)
-    expect run_command("lesson.md -s start") == refusal("start/menu.js: it isn't UTF-8 text")
+    expect run_command("lesson.md -s start") == refused("start/menu.js: it isn't UTF-8 text")
   })
 }
 
@@ -557,7 +558,7 @@ test "a link in the starter is refused, unless it's hidden" with scenarios {
     targets: List<Path> = ["cat.txt", ".old", "gone"]
     make_link(targets[each(0..3)], "start/art/link")
     expect run_command("lesson.md -s start")
-      == refusal("start/art/link: a starter can only have plain files and folders")
+      == refused("start/art/link: a starter can only have plain files and folders")
   })
 }
 
@@ -607,17 +608,17 @@ test "--file takes just a file that has been named by that step" with scenarios 
   with_folder(game, () => {
     for (number, name) in [(1, "menu.js"), (1, "Game.js"), (1, "art/cat.txt"), (1, ""), (2, "z")] {
       expect run_command("lesson.md -s start -c {number} --file={name}")
-        == refusal("lesson.md: no snippet has named `{name}` by step {number}")
+        == refused("lesson.md: no snippet has named `{name}` by step {number}")
     }
 
     expect run_command("lesson.md -s start -c 1")
-      == refusal("lesson.md: this lesson names its files, so --checkpoint needs --file NAME")
+      == refused("lesson.md: this lesson names its files, so --checkpoint needs --file NAME")
     expect run_command("lesson.md -s start --file game.js")
-      == refusal("--file needs --checkpoint (see --help)")
+      == refused("--file needs --checkpoint (see --help)")
 
     write_file("plain.md", adds_a)
     expect run_command("plain.md -c 1 --file={each("program.txt", "")}")
-      == refusal("plain.md: this lesson names no files, so --file can't be used")
+      == refused("plain.md: this lesson names no files, so --file can't be used")
   })
 }
 
@@ -706,7 +707,7 @@ test "each verified step is saved, and can be the next lesson's starter" with sc
     write_file("next.md", next)
     expect run_command("next.md --starter out/1") == CommandResult { stdout }
     expect run_saving("lesson.md --starter start --save out")
-      == (refusal("out: {already_exists}"), Files())
+      == (refused("out: {already_exists}"), Files())
   })
 }
 
@@ -781,13 +782,13 @@ test "a refusal saves nothing" with scenarios {
       "## One\n\n```diff file=a.py\n+a\n```\n\n```diff file=art/../../b.py\n+b\n```\n",
     )
     for (command, message) in cases {
-      expect run_saving(command) == (refusal(message), Files())
+      expect run_saving(command) == (refused(message), Files())
       expect not is_folder("out") and not is_folder("start/out")
     }
 
     main_host()
       .run_function(() => file_details.chmod("start/art/cat.txt", 0) catch e { panic("{e}") })
-    expect run_saving(save_command) == (refusal("start/art/cat.txt: access is denied"), Files())
+    expect run_saving(save_command) == (refused("start/art/cat.txt: access is denied"), Files())
     expect not is_folder("out")
   })
 }
@@ -1167,13 +1168,13 @@ test "--pupil works with a starter, and saves the checkpoints" with scenarios {
 test "--pupil is refused with --checkpoint, or for a flaw in a teacher's section" with scenarios {
   with_files(timed, "", () => {
     expect run_command("lesson.md --pupil --checkpoint 1")
-      == refusal("--pupil can't be used with --checkpoint (see --help)")
+      == refused("--pupil can't be used with --checkpoint (see --help)")
 
     write_file(
       "open.md",
       "## One\n\n```diff\n+a\n```\n\n## Teacher: output\n\n```text\nhello\n\n## Two\n\nAll done.\n",
     )
-    expect run_command("open.md --pupil") == refusal("open.md:9: this code block is never closed")
+    expect run_command("open.md --pupil") == refused("open.md:9: this code block is never closed")
   })
 }
 
@@ -1199,7 +1200,7 @@ test "--pupil is refused if a pupil's step builds on a teacher's change" with sc
   next = each(" b\n+c", "+c\n a", "+c", "")
   with_files("{adds_a}# Teacher:\n```diff\n{change}\n```\n# Two\n```diff\n{next}\n```", "", () => {
     expect run_saving("lesson.md --pupil --save out")
-      == (refusal("lesson.md:8: {unseen_change}"), Files())
+      == (refused("lesson.md:8: {unseen_change}"), Files())
     expect not is_folder("out")
   })
 }
@@ -1208,7 +1209,7 @@ test "a teacher's change to another file is refused too" with scenarios {
   answer = each("file=answer.js\n+jump();", "file=art/cat.txt\n-=^.^=")
   lesson = "# Teacher:\n## Answer\n```diff {answer}\n```\n# One\n```diff file=a.js\n+a\n```"
   with_folder(lesson, () => {
-    expect run_command("lesson.md -s start --pupil") == refusal("lesson.md:3: {unseen_change}")
+    expect run_command("lesson.md -s start --pupil") == refused("lesson.md:3: {unseen_change}")
   })
 }
 
@@ -1218,7 +1219,7 @@ test "the change that's reported is the first since the code was the pupil's" wi
   shows_first = "## Teacher: again\n```diff\n a\n```\n```diff\n a\n+b\n```\n"
   more = "## Teacher: more\n```diff\n b\n+c\n```\n"
   with_files(adds_a + answers_b + undoes_b + shows_first + more + adds_a, "", () => {
-    expect run_command("lesson.md --pupil") == refusal("lesson.md:26: {unseen_change}")
+    expect run_command("lesson.md --pupil") == refused("lesson.md:26: {unseen_change}")
   })
 }
 
@@ -1354,7 +1355,7 @@ test "a checkpoint and an unverified mark are indented like a heading in a list"
     expect outcome.stderr.starts_with("addup: lesson.md:13: ")
 
     write_file("printed.md", stdout)
-    expect run_command("printed.md") == refusal("printed.md:11: {already_printed}")
+    expect run_command("printed.md") == refused("printed.md:11: {already_printed}")
   })
 }
 
@@ -1631,7 +1632,7 @@ test "--pupil is refused if it would cut the definition of a pupil's picture" wi
   with_files(cat_lesson, "", () => {
     expect run_command("lesson.md").exit_code == 0
     expect run_saving("lesson.md --pupil{each("", " --save out", " --save gone/out")}")
-      == (refusal("lesson.md:14: {lost_link}"), Files())
+      == (refused("lesson.md:14: {lost_link}"), Files())
     expect not is_folder("out")
   })
 }
@@ -1640,17 +1641,17 @@ test "other refusals come before that of a lost definition, and a mismatch doesn
   lesson = cat_lesson.replace("```diff", "```diff file=a")
   with_folder(lesson, () => {
     command = "lesson.md --pupil -s start"
-    expect run_command("{command} --save lesson.md") == refusal("lesson.md: {already_exists}")
+    expect run_command("{command} --save lesson.md") == refused("lesson.md: {already_exists}")
     expect run_command("{command} --save start/out")
-      == refusal("start/out: it's inside the starter folder")
-    expect run_command("{command} --save gone/out") == refusal("lesson.md:14: {lost_link}")
+      == refused("start/out: it's inside the starter folder")
+    expect run_command("{command} --save gone/out") == refused("lesson.md:14: {lost_link}")
 
     write_file("lesson.md", lesson + answers_b + adds_a)
-    expect run_command(command) == refusal("lesson.md:17: {unseen_change}")
+    expect run_command(command) == refused("lesson.md:17: {unseen_change}")
     write_file("lesson.md", "{lesson}```patch\n```")
-    expect run_command(command) == refusal("lesson.md:15: {unclear_label}")
+    expect run_command(command) == refused("lesson.md:15: {unclear_label}")
     write_file("lesson.md", lesson + adds_a)
-    expect run_command(command) == refusal("lesson.md:14: {lost_link}")
+    expect run_command(command) == refused("lesson.md:14: {lost_link}")
   })
 }
 
@@ -1707,7 +1708,7 @@ fn check_links(sections: [Section]) {
 
   write_file("lesson.md", text)
   stderr = if expected is some(number) {
-    refusal("lesson.md:{number}: {lost_link}").stderr
+    refused("lesson.md:{number}: {lost_link}").stderr
   } else {
     ""
   }
@@ -1783,7 +1784,7 @@ test "a checkpoint of files that were saved on Windows has plain line feeds" wit
 
 test "--pupil is refused for a teacher's change even if nothing is to be saved" with scenarios {
   with_files("{adds_a}{answers_b}## Two\n\n```diff\n b\n+c\n```\n", "", () => {
-    expect run_command("lesson.md --pupil") == refusal("lesson.md:9: {unseen_change}")
+    expect run_command("lesson.md --pupil") == refused("lesson.md:9: {unseen_change}")
   })
 }
 
@@ -1802,9 +1803,9 @@ test "a lost definition comes after a folder that exists, and before one that ca
   lesson = "# Cats\n\n![A cat][cat]\n\n```diff\n+a\n```\n\n## Teacher: timing\n\n[cat]: cat.png\n"
   with_files(lesson, "", () => {
     write_file("out/old.txt", "old\n")
-    expect run_saving("lesson.md --pupil --save out") == (refusal("out: {already_exists}"), Files())
+    expect run_saving("lesson.md --pupil --save out") == (refused("out: {already_exists}"), Files())
     expect run_saving("lesson.md --pupil --save gone/out")
-      == (refusal("lesson.md:11: {lost_link}"), Files())
+      == (refused("lesson.md:11: {lost_link}"), Files())
     expect not is_folder("gone")
   })
 }
@@ -1817,6 +1818,6 @@ test "a folder that can't even be looked up is a failure to save, and no refusal
     expect (outcome.exit_code, outcome.stdout, saved) == (3, run_command(command).stdout, Files())
     expect outcome.stderr.starts_with("addup: saving failed: ")
     expect run_command("{command} --pupil --save circle/out")
-      == refusal("lesson.md:14: {lost_link}")
+      == refused("lesson.md:14: {lost_link}")
   })
 }
