@@ -7,15 +7,16 @@ pub table Trouble | exit_code: u8 {
   lost_output     | 3
 }
 
+// Something to report when the run is over.
 pub data Failure { trouble: Trouble, message: Text }
 
-// Refuses to run, because of a file or a folder.
-pub fn refusal(path: Str, reason: Str) -> Failure { bad_input("{path}: {reason}") }
+// Input or options that can't be used. A refusal ends the run before it prints or writes anything.
+pub data Refusal { message: Text }
 
-pub fn refusal_at(path: Str, line_number: Int, reason: Str) -> Failure {
+pub fn refusal(path: Str, reason: Str) -> Refusal { Refusal { message: "{path}: {reason}" } }
+
+pub fn refusal_at(path: Str, line_number: Int, reason: Str) -> Refusal {
   refusal("{path}:{line_number}", reason)
 }
 
-pub fn unusable(error: io.Error) -> Failure { bad_input(error.unquoted()) }
-
-fn bad_input(message: Str) -> Failure { Failure { trouble: :bad_input, message } }
+pub fn unusable(error: io.Error) -> Refusal { Refusal { message: error.unquoted() } }

@@ -32,12 +32,7 @@ pub fn read_files(folder: io.Folder, names: Set<Text>) -> Contents {
   contents
 }
 
-// Fails with :exists if the name is taken. For `.` or `..`, `create` would give another reason.
-pub fn check_free(path: Path) {
-  if io.exists(path) { fail io.error(path, :exists) }
-}
-
-// Fails with :exists if the name has been taken since, so two runs can't both get the folder.
+// Fails with :exists if the name is taken, so two runs can't both get the folder.
 pub fn create(path: Path) -> io.Folder {
   file_details.make_folder(path, 0o777)
   io.Folder.open_to_edit(path)
