@@ -8,14 +8,22 @@ import ./wording { indent_of }
 
 type Container = quote | item(width: Int) | indent
 
-// The block that the next line may go on with. A paragraph's lines are those after any definitions
-// of links that it begins with. Indented text is what CommonMark takes for more of a paragraph,
-// though it's read here as indented code.
-type Open = nothing | empty_item | paragraph(lines: List<Text>) | indented_text | html
+// The Markdown block that the next line may go on with. A paragraph's lines are those after any
+// definitions of links that it begins with. Indented text is what CommonMark takes for more of a
+// paragraph, though it's read here as an `:indent`.
+type Open = nothing | empty_item | paragraph(lines: List<Text>) | indented_text
 
-// `html_depth` counts the containers around an open block of HTML, if CommonMark has one here. HTML
-// in indented code isn't such a block, and an indented fence doesn't end one.
-pub type Reader { containers: List<Container>, open: Open, html_depth: Int? = none }
+// The block of HTML that's open. `depth` counts the containers around it.
+type Html =
+  | closed
+  | block(depth: Int)
+  // A fence in the block opened a container, which has now ended. CommonMark is still in the block,
+  // but its lines are read here as Markdown.
+  | interrupted(depth: Int)
+  // The lines are read here as HTML, but it began in an `:indent`, so CommonMark has no block.
+  | indented
+
+pub type Reader { containers: List<Container>, open: Open, html: Html }
 
 pub data Fence { bar: Text, info: Text }
 
@@ -27,78 +35,159 @@ pub type LineKind =
   | definition(label: Text)
   | other
 
+// A line, with its tabs as spaces, taken apart at its margins. In `>   - a` below `> - b`, two
+// containers are kept, `rest` is `- a`, one item is opened, and `content` is `a`.
+data Split { kept: Int, keeps_all: Bool, rest: Str, opened: List<Container>, content: Text }
+
+fn Split.is_blank(self) -> Bool { @rest.is_empty() }
+
+fn Split.opens_item_or_quote(self) -> Bool { @opened.any(container => container is not :indent) }
+
+// What a line's content would begin, if it didn't go on with the block above it.
+type Leaf = fence(Fence) | html_block | html_span | text | other
+
 const blanks = ascii_set(" \t")
 
-pub fn Reader.new() -> Reader { Reader { containers: [], open: :nothing } }
+pub fn Reader.new() -> Reader { Reader { containers: [], open: :nothing, html: :closed } }
 
-// Takes the next line that's outside any code block, comment or other span of HTML.
+// Takes the next line that's outside any code block, comment or other span of HTML. As in
+// CommonMark, the open block gets the line first, and only a line that it declines begins another.
 pub fn Reader.read(edit self, written: Str, line_number: Int) -> LineKind {
-  line = with_spaces(written)
-  (kept, start) = continued(@containers, line)
-  rest = line[start..]
+  spaced = with_spaces(written)
+  line = split(@containers, spaced)
+
+  // Many publishers show a code block that's right below a tag, so HTML declines a fence.
+  @html = @html.continued_by(line)
+  if @html.takes_lines() and opening_fence(line.content) is none {
+    return html_kind(written, line_number)
+  }
+
+  if @open is :empty_item and line.keeps_all and line.is_blank() { return @end_empty_item() }
+
+  // An underline comes before the rest, where `---` would be a rule, `-` a bullet and `===` text.
+  if line.keeps_all and is_underline(line.rest) and @underlined_kind(line.rest) is some(kind) {
+    @open = :nothing
+    return kind
+  }
+
+  leaf = @leaf_of(line)
+  if @continues_paragraph(line, leaf) and edit @open is :paragraph(lines) {
+    return add_text(edit lines, line.rest.trim_start())
+  }
+
+  @begin_block(line, leaf)
+  @read_first_line(line, leaf, written, line_number)
+}
+
+fn split(containers: [Container], spaced: Str) -> Split {
+  (kept, start) = continued(containers, spaced)
+  rest = spaced[start..]
   (opened, content) = open_containers(rest)
-  fence = opening_fence(content)
-  is_inside = kept == @containers.size
+  Split { kept, keeps_all: kept == containers.size, rest, opened, content }
+}
 
-  if @html_depth is some(depth) and (kept < depth or rest.is_empty()) { @html_depth = none }
+// A block of HTML ends at a blank line, or with a container that's around it.
+fn Html.continued_by(self, line: Split) -> Html {
+  if line.is_blank() { return :closed }
+  if line.keeps_all { return self }
 
-  // Many publishers show a code block or a heading that's right below a tag.
-  follows_html = @open is :html and is_inside and not rest.is_empty()
-  if follows_html and fence is none { return html_kind(written, line_number) }
-
-  // A blank line ends an item that has nothing in it yet.
-  if is_inside and rest.is_empty() and @open is :empty_item {
-    @containers.truncate(kept - 1)
-    @open = :nothing
-    return :other
+  match self {
+    :block(depth) | :interrupted(depth) if depth <= line.kept => :interrupted(depth)
+    else => :closed
   }
+}
 
-  if is_inside and is_underline(rest) and @open is :paragraph(lines) and not lines.is_empty() {
-    level = if line.ends_with("=") { 1 } else { 2 }
-    heading = LineKind.heading(lines.join(" "), level, lines.size + 1)
-    looks_like_list = lines.any(text => bullet_width(text) is not none)
-    @open = :nothing
-    return if @is_nested() or looks_like_list { :other } else { heading }
-  }
+fn Html.takes_lines(self) -> Bool { self is :block(_) | :indented }
 
-  follows_text = @open is :paragraph(_) and opened.all(container => container is :indent)
-  begins_html = raw_html.begins_block(content, follows_text)
-  begins_span = raw_html.begins_span(content)
-  is_text = is_plain_text(content) and not begins_html and not begins_span
+// Other items go on past a blank line, but not one that has nothing in it yet.
+fn Reader.end_empty_item(edit self) -> LineKind {
+  _ = @containers.pop()
+  @open = :nothing
+  :other
+}
 
-  // Marks that can't interrupt a paragraph neither begin a list's item nor end one.
-  is_too_deep = @is_nested() and opened.first() == :indent
-  begins_block = fence is not none or begins_html or begins_span
-  has_idle_marks = (is_too_deep or is_inside and is_idle_bullet(rest)) and not begins_block
+// Returns none unless there's a paragraph with some text to underline.
+fn Reader.underlined_kind(self, underline: Str) -> LineKind? {
+  :paragraph(lines) = @open else return none
+  if lines.is_empty() { return none }
 
-  // A paragraph's later lines needn't have its margin.
-  if (is_text and follows_text or has_idle_marks) and edit @open is :paragraph(lines) {
-    return add_text(edit lines, rest.trim_start())
-  }
+  looks_like_list = lines.any(text => bullet_width(text) is not none)
+  if @is_nested() or looks_like_list { return :other }
 
-  @containers.truncate(kept)
-  @containers.append(opened)
-  if begins_html and not @is_indented() { @html_depth = @html_depth else @containers.size }
-  @open = if begins_html or follows_html {
-    :html
-  } else if is_text and not @is_indented() {
+  level = if underline.ends_with("=") { 1 } else { 2 }
+  :heading(lines.join(" "), level, lines.size + 1)
+}
+
+fn Reader.leaf_of(self, line: Split) -> Leaf {
+  if opening_fence(line.content) is some(fence) { return :fence(fence) }
+
+  is_in_paragraph = @open is :paragraph(_) and not line.opens_item_or_quote()
+  if raw_html.begins_block(line.content, is_in_paragraph) { return :html_block }
+  if raw_html.begins_span(line.content) { return :html_span }
+  if is_text(line.content) { :text } else { :other }
+}
+
+fn Reader.continues_paragraph(self, line: Split, leaf: Leaf) -> Bool {
+  if @open is not :paragraph(_) { return false }
+
+  // These count whatever marks are in front of them, since they may be a snippet or hide one.
+  if leaf is :fence(_) | :html_block | :html_span { return false }
+
+  // A paragraph's later lines needn't have its margin, and may be indented by any amount.
+  if leaf is :text and not line.opens_item_or_quote() { return true }
+
+  // In a list or a quote, a bullet or a `#` that's four spaces too far right is only text. Outside
+  // them it opens an `:indent`, since it may be part of an indented tip.
+  if @is_nested() and line.opened.first() == :indent { return true }
+
+  line.keeps_all and is_bullet_that_cannot_interrupt(line.rest)
+}
+
+// Ends the open block and the containers that the line doesn't keep, and opens the line's own.
+fn Reader.begin_block(edit self, line: Split, leaf: Leaf) {
+  follows_text = @open is :paragraph(_) | :indented_text
+  @containers.truncate(line.kept)
+  @containers.extend(line.opened)
+  if leaf is :html_block { @html = @html_after_tag() }
+
+  @open = if @html.takes_lines() {
+    :nothing
+  } else if leaf is :text and not @is_indented() {
     :paragraph([])
-  } else if @containers.first() == :indent
-      and not rest.is_empty()
-      and @open is :paragraph(_) | :indented_text {
+  } else if follows_text and @containers.first() == :indent and not line.is_blank() {
     :indented_text
-  } else if content.is_empty() and opened.last() is some(:item(_)) {
+  } else if line.content.is_empty() and line.opened.last() is some(:item(_)) {
     :empty_item
   } else {
     :nothing
   }
+}
 
-  if edit @open is :paragraph(lines) { return add_text(edit lines, content) }
-  if fence is some(found) { return :fence(found) }
-  if begins_html or begins_span { return html_kind(written, line_number) }
+// A tag inside CommonMark's block goes on with that one.
+fn Reader.html_after_tag(self) -> Html {
+  match @html {
+    :block(depth) | :interrupted(depth) => :block(depth)
+    :closed | :indented => if @is_indented() { :indented } else { :block(@containers.size) }
+  }
+}
 
-  // In a list's item, a heading may be indented by any amount that doesn't make it code.
-  if @is_indented() { :other } else { plain_kind(written[written.skip(0, blanks)..]) }
+// Reads the line with which a block has just begun.
+fn Reader.read_first_line(
+  edit self,
+  line: Split,
+  take leaf: Leaf,
+  written: Str,
+  line_number: Int,
+) -> LineKind {
+  if edit @open is :paragraph(lines) { return add_text(edit lines, line.content) }
+
+  match take leaf {
+    :fence(fence) => :fence(fence)
+    :html_block | :html_span => html_kind(written, line_number)
+    :text => :other
+    // In a list's item, a heading may be indented by any amount that doesn't make it code.
+    :other => if @is_indented() { :other } else { plain_kind(written[written.skip(0, blanks)..]) }
+  }
 }
 
 fn add_text(edit paragraph: List<Text>, text: Str) -> LineKind {
@@ -116,15 +205,19 @@ fn plain_kind(written: Str) -> LineKind {
   if hash_heading(written) is some((title, level)) { :heading(title, level, 1) } else { :other }
 }
 
-pub fn Reader.is_indented(self) -> Bool { @containers.has(:indent) }
-
 pub fn Reader.is_nested(self) -> Bool { not @containers.is_empty() }
 
-pub fn Reader.is_in_html(self) -> Bool { @html_depth is not none }
+// Whether the last line was four or more spaces past its margin, however CommonMark would show it.
+pub fn Reader.is_indented(self) -> Bool { @containers.has(:indent) }
 
+// Whether CommonMark shows the last line as code. One that's indented may instead be part of a
+// block of HTML, or more of a paragraph.
 pub fn Reader.is_in_indented_code(self) -> Bool {
   @is_indented() and not @is_in_html() and @open is not :indented_text
 }
+
+// Whether CommonMark has the last line in a block of HTML.
+pub fn Reader.is_in_html(self) -> Bool { @html is :block(_) | :interrupted(_) }
 
 pub fn Reader.is_in_empty_item(self) -> Bool { @open is :empty_item }
 
@@ -223,18 +316,16 @@ fn bullet_width(line: Str) -> Int? {
 }
 
 // An item can't interrupt a paragraph if it's empty, or has a number other than 1.
-fn is_idle_bullet(line: Str) -> Bool {
+fn is_bullet_that_cannot_interrupt(line: Str) -> Bool {
   width = bullet_width(line) else return false
   start = line.skip(0, " ")
   width > line.size
     or line[start..line.skip(start, digits)].to_int() is some(number) and number != 1
 }
 
-fn is_plain_text(content: Str) -> Bool {
-  not content.is_empty()
-    and opening_fence(content) is none
-    and hash_heading(content) is none
-    and not is_rule(content)
+// Takes content that's neither a fence nor HTML.
+fn is_text(content: Str) -> Bool {
+  not content.is_empty() and hash_heading(content) is none and not is_rule(content)
 }
 
 fn is_rule(line: Str) -> Bool {
