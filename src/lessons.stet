@@ -1,8 +1,9 @@
 // Finds the steps and the snippets in a lesson's Markdown.
-import unicode
 import ./checkpoints
-import ./markdown { Fence, Reader, opening_fence }
-import ./names { unnamed }
+import ./fences
+import ./flaws { Flaw, Unreadable }
+import ./markdown { Reader, opening_fence }
+import ./names { Naming, unnamed }
 import ./raw_html { OpenSpan }
 import ./snippets { Line }
 
@@ -108,23 +109,6 @@ fn Lesson.languages(self) -> Map<Text, Text> {
   languages
 }
 
-pub table Flaw   | message: Str {
-  open_block     | "this code block is never closed"
-  open_comment   | "this comment is never closed"
-  open_element   | "this HTML element is never closed"
-  outside_margin | "this line isn't indented like the start of its code block"
-  unclear_label  | "this block's label is unclear: open a snippet with `diff`, or an illustration with `text`"
-  tildes_in_html | "this row of `~` would open a code block inside HTML: use `<hr>` for a divider, or put a blank line above code"
-  old_checkpoint | "this lesson already has printed checkpoints, so run the original"
-  missing_name   | "the first snippet needs `file=NAME`, since a later one names its file"
-  two_names      | "this snippet has more than one `file=NAME`"
-  bad_name       | "each part of a file's name has to be ASCII letters, digits, `_`, `-` and `.`, and can't be empty or begin with `.`"
-  clashing_name  | "this file's name clashes with another in the lesson or the starter: they differ only in case, or one is the other's folder"
-}
-
-// A flaw in the Markdown that could hide a snippet, change what's in one, or pass for checked code.
-pub data Unreadable { flaw: Flaw, line_number: Int }
-
 spec fn is_behind_margin(written: Text, margin: Str, line: Line) -> Bool {
   written.bytes == margin.bytes + line.text.bytes
     or line.text.is_empty() and written.trim_end() == margin.trim_end()
@@ -174,19 +158,20 @@ pub fn parse(text: Str, starter_names: [Text] = []) -> Lesson {
         fail Unreadable { flaw: :tildes_in_html, line_number: at + 1 }
       }
 
-      if names_change(fence.info) and snippet_language(fence.info) is none {
+      purpose = fences.purpose_of(fence.info)
+      if purpose is :unclear {
         fail Unreadable { flaw: :unclear_label, line_number: at + 1 }
       }
 
-      if snippet_language(fence.info) is some(language) {
-        file = naming.next_file(fence.info, at + 1)
-        end = end_of_block(lines, at, fence, reader)
+      if purpose is :snippet(language) {
+        file = naming.next_file(fences.file_names(fence.info), at + 1)
+        end = end_of_block(lines, at, fence.bar, reader, is_snippet: true)
         margin = margin_below(lines[at].cut_text(fence.bar).0)
         inside = lines_inside(lines, at + 1, end - 1, margin)
         step.snippets.push(Snippet { lines: inside, file, language, margin, start: at, end })
         at = end
       } else {
-        at = end_of_block(lines, at, fence, reader)
+        at = end_of_block(lines, at, fence.bar, reader, is_snippet: false)
       }
     } else if kind is :span(open) {
       // The pupil sees no snippet or heading in a comment, a <pre> or the like.
@@ -213,41 +198,6 @@ pub fn parse(text: Str, starter_names: [Text] = []) -> Lesson {
   steps.push(step)
   steps.retain(section => not section.snippets.is_empty())
   Lesson { lines, prose, headings, definitions, steps }
-}
-
-// What the snippets so far have said about files. `file` is the last one's, and `unnamed_line` is
-// where the first one opens, if it has no name.
-data Naming { taken: names.Tree, file: Text = unnamed, unnamed_line: Int? = none }
-
-fn Naming.new(starter_names: [Text]) -> Naming {
-  var taken = names.Tree.new()
-
-  // No snippet is at fault if the starter's files clash with each other.
-  for name in starter_names { _ = taken.add(name) }
-  Naming { taken }
-}
-
-const name_key = "file="
-
-// Returns the file of the next snippet, given what follows its opening fence.
-fn Naming.next_file(edit self, info: Str, line_number: Int) -> Text {
-  given = info.words().filter_map(word => word.strip_prefix(name_key))
-  name = given.first() else {
-    if @file == unnamed and @unnamed_line is none { @unnamed_line = line_number }
-    return @file
-  }
-
-  if @unnamed_line is some(first) { fail Unreadable { flaw: :missing_name, line_number: first } }
-  if given.size > 1 { fail Unreadable { flaw: :two_names, line_number } }
-  if not names.is_valid(name) { fail Unreadable { flaw: :bad_name, line_number } }
-  if not @taken.add(name) { fail Unreadable { flaw: :clashing_name, line_number } }
-  @file = name
-  name
-}
-
-fn without_name(info: Str) -> Text {
-  if not info.words().any(word => word.starts_with(name_key)) { return info }
-  info.words().filter(word => not word.starts_with(name_key)).join(" ")
 }
 
 // Returns the index after the first line, from `start` on, that leaves no span open. In indented
@@ -282,12 +232,11 @@ fn margin_below(first_margin: Str) -> Text {
 
 // Returns the index after a code block. A snippet has to be closed by a fence, but an illustration
 // may end with the list, the quote or the indented code that it's in.
-fn end_of_block(lines: [Text], start: Int, fence: Fence, reader: Reader) -> Int {
+fn end_of_block(lines: [Text], start: Int, bar: Str, reader: Reader, is_snippet: Bool) -> Int {
   require 0 <= start < lines.size
   claim if succeeds { start < result <= lines.size }
-  claim if succeeds and snippet_language(fence.info) is not none { start + 2 <= result }
+  claim if succeeds and is_snippet { start + 2 <= result }
 
-  is_snippet = snippet_language(fence.info) is not none
   never_closed = Unreadable { flaw: :open_block, line_number: start + 1 }
   for at in start + 1..lines.size {
     line = reader.inside(lines[at]) else {
@@ -298,16 +247,17 @@ fn end_of_block(lines: [Text], start: Int, fence: Fence, reader: Reader) -> Int 
       return at
     }
 
-    if info_after(line, fence.bar) == "" { return at + 1 }
+    if info_after(line, bar) == "" { return at + 1 }
 
     // If a snippet begins here, this block's closing fence was forgotten, and it would hide that
     // one. In a snippet, what looks like a margin is a mark and its code.
     content = if is_snippet { line } else { markdown.without_margin(line) }
-    info = info_after(content, fence.bar) else continue
-    if snippet_language(info) is not none { fail never_closed }
+    info = info_after(content, bar) else continue
+    purpose = fences.purpose_of(info)
+    if purpose is :snippet(_) { fail never_closed }
 
     // An illustration would also hide a label that has to be refused.
-    if not is_snippet and names_change(info) { fail never_closed }
+    if not is_snippet and purpose is :unclear { fail never_closed }
   }
 
   if is_snippet or not reader.is_nested() { fail never_closed }
@@ -318,28 +268,6 @@ fn end_of_block(lines: [Text], start: Int, fence: Fence, reader: Reader) -> Int 
 fn info_after(line: Str, bar: Str) -> Text? {
   fence = try opening_fence(line)
   if fence.bar.starts_with(bar) { fence.info } else { none }
-}
-
-// Returns none if the block isn't a snippet, and "" if it's one that names no language.
-fn snippet_language(info: Str) -> Text? {
-  if not info.lower_ascii().starts_with("diff") { return none }
-
-  rest = without_name(info)["diff".size..].lower_ascii()
-  separator = rest.get(0) else return ""
-  if separator != '-' and not separator.is_space() { return none }
-
-  word = rest[1..].trim().cut(' ').0
-  is_name = word.bytes.all(c => c.is_letter() or c.is_digit() or c is '+' | '#' | '-')
-  if is_name { word } else { "" }
-}
-
-const label_end = ascii_set("=\"")
-
-// Whether a block's label has the word "diff" or "patch". A title after the label may have any
-// words.
-fn names_change(info: Str) -> Bool {
-  label = info.split_in(label_end)[0].lower_ascii()
-  unicode.split_where(label, c => not unicode.is_letter(c)).any(word => word is "diff" | "patch")
 }
 
 fn lines_inside(lines: [Text], start: Int, end: Int, margin: Str) -> List<Line> {

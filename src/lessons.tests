@@ -74,11 +74,6 @@ test "only a whole fence of the same kind closes a block" {
     == "untitled:  ```,+````, ~~~~, ````~"
 }
 
-test "a snippet may name its language" {
-  expect ["diff", "diff python", "Diff-C++", "diff title=\"a\""].map(info => snippet_language(info))
-    == ["", "python", "c++", ""]
-}
-
 test "Markdown that could hide a snippet is refused" {
   expect parse("a\n```diff\n+a") fails Unreadable { flaw: :open_block, line_number: 2 }
   expect parse("```text\na\n```diff\n+a\n```") fails Unreadable {
@@ -187,56 +182,7 @@ test "a quoted snippet keeps the margin of its opening fence" {
   expect parse("> ```diff\n>+a\n> ```") fails Unreadable { flaw: :outside_margin, line_number: 2 }
 }
 
-// Each snippet is a step of three lines, so they open at lines 2, 5, 8 and so on.
-fn opened_with(infos: [Str]) -> Text { infos.map(info => "# Step\n```diff {info}\n```\n").join("") }
-
-fn files_for(infos: [Str]) -> List<Text> {
-  parse(opened_with(infos)).steps.map(step => step.snippets[0].file)
-}
-
-test "a snippet with no name continues the previous one's file, even across steps" {
-  expect files_for(["file=a", "", "css\tfile=b/c x", "js", "file=a"])
-    == ["a", "a", "b/c", "b/c", "a"]
-  expect files_for(["", "profile=a", "File=a", "file", "file =a"]).all(file => file == unnamed)
-}
-
-test "a language may come before or after a name" {
-  expect snippet_language(each("diff css file=a", "diff-CSS\tfile=a", "diff file=a css")) == "css"
-  expect snippet_language("diff file=a") == ""
-}
-
 test "a name on a block that isn't a snippet is ignored" {
   block = each("```js file=../a\n```", "```file=a diff\n```", "<!--\n```diff file=a\n```\n-->")
   expect outline("```diff\n+a\n```\n{block}") == "untitled: +a"
-}
-
-fn why_refused(text: Str) -> Unreadable? {
-  _ = parse(text) catch e { return e }
-  none
-}
-
-test "the first snippet whose name is missing, bad, clashing or doubled is refused" {
-  cases: List<(List<Str>, Flaw, Int)> = [
-    (["", "", "file=a"], :missing_name, 2),
-    (["", "file=.a"], :missing_name, 2),
-    (["file=a", "file=", "file=A"], :bad_name, 5),
-    (["file=a.py", "file=art/../../b.py"], :bad_name, 5),
-    (["file=\"a\""], :bad_name, 2),
-    (["file=a", "file=a file=a"], :two_names, 5),
-    (["file=a", "file=b", "file=A", "file=."], :clashing_name, 8),
-    (["file=A/b", "file=a"], :clashing_name, 5),
-  ]
-
-  for (infos, flaw, line_number) in cases {
-    expect why_refused(opened_with(infos) + "```patch\n```") == Unreadable { flaw, line_number }
-  }
-}
-
-test "a name may be a starter file's, but may not clash with one" {
-  starter: List<Text> = ["a.js", "art/cat.png", "b.js", "B.js"]
-  expect parse(opened_with(["file=a.js", "file=Art/dog.txt"]), starter).steps.size == 2
-  expect parse(
-    opened_with(["file={each("A.js", "ART", "a.js/b", "b.js")}", "file=."]),
-    starter,
-  ) fails Unreadable { flaw: :clashing_name, line_number: 2 }
 }

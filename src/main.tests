@@ -3,7 +3,7 @@ import file_details
 import server/scenarios {
   CommandResult, check_concurrent, main_host, run_command, start_command, write_file,
 }
-import ./lessons
+import ./flaws { Flaw }
 
 fn with_files(lesson: Str, starter: Str, scene: fn()) {
   scenarios.run(
@@ -527,7 +527,7 @@ test "a name that clashes with a starter's file is refused" with scenarios {
   with_folder("## One\n\n```diff css file={name}\n+p \{}\n```\n", () => {
     write_file("start/style.css", "h1 \{}\n")
     expect run_command("lesson.md --starter start")
-      == refused("lesson.md:3: {lessons.Flaw.clashing_name.message}")
+      == refused("lesson.md:3: {Flaw.clashing_name.message}")
   })
 }
 
@@ -771,7 +771,7 @@ test "a refusal saves nothing" with scenarios {
       "lesson.md --save out -c 1 --file game.js",
       "--save can't be used with --checkpoint (see --help)",
     ),
-    ("bad.md --save out", "bad.md:7: {lessons.Flaw.bad_name.message}"),
+    ("bad.md --save out", "bad.md:7: {Flaw.bad_name.message}"),
   ]
 
   with_folder(game, () => {

@@ -1,6 +1,7 @@
 // Compares the printed lesson with a slow model of the rules, which uses none of the program's code
 // and tries every place. Lessons are built from a few lines, so that they often repeat.
 import ./checkpoints
+import ./flaws
 import ./following
 import ./helpers { program_of, refused_line, starter_of }
 import ./lessons
@@ -613,7 +614,7 @@ table Piece     | text: Str {
 
 test "any Markdown is either refused or printed whole" (pieces: List<Piece>) {
   text = pieces.map(piece => piece.text).join("")
-  output = printed(text, ["a"]) catch lessons.Unreadable(_) { return }
+  output = printed(text, ["a"]) catch flaws.Unreadable(_) { return }
 
   wanted = text.lines()
   var found = 0
