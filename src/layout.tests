@@ -271,7 +271,9 @@ fn check_found(blocks: [Block]) {
   var found = List<Text>()
   for step in lessons.parse(text).steps {
     for snippet in step.snippets {
-      found.push("{step.title else "none"}: {snippet.lines.map(line => line.text).join(",")}")
+      found.push(
+        "{step.heading?.title else "none"}: {snippet.lines.map(line => line.text).join(",")}"
+      )
     }
   }
 

@@ -20,21 +20,16 @@ pub data Snippet {
 
 pub fn Snippet.has_changes(self) -> Bool { @lines.any(line => line.text.get(0) is some('+' | '-')) }
 
-// The lines from a heading up to the next. Only those before the first heading have no title.
-// `margin` is the heading's, and `body` is the first line below it.
-pub data Step {
-  title: Text?,
-  margin: Text = "",
-  snippets: List<Snippet> = [],
-  start: Int,
-  body: Int,
-  end: Int,
-  next: Heading? = none,
-}
+// `start` and `end` are the range of its lines. The highest level is 1. The margin is its
+// indentation, if it's in a list's item, and it begins that item if only a bullet or a number is
+// above it.
+pub data Heading { title: Text, level: Int, start: Int, end: Int, margin: Text, begins_item: Bool }
 
-// `start` is the heading's first line. The highest level is 1. The margin is its indentation, if
-// it's in a list's item, and it begins that item if only a bullet or a number is above it.
-pub data Heading { title: Text, level: Int, start: Int, margin: Text, begins_item: Bool }
+// The lines from a heading up to `end`, where the next one starts or the lesson is over. Only those
+// above the first heading have none of their own.
+pub data Step { heading: Heading?, snippets: List<Snippet> = [], next: Heading? = none, end: Int }
+
+pub fn Step.start(self) -> Int { @heading?.start else 0 }
 
 // A link's definition, and the index of its line.
 pub data Definition { label: Text, at: Int }
@@ -57,7 +52,7 @@ pub data File { name: Text, language: Text, first_step: Int }
 // Whether this step isn't left out, and has a snippet for the file.
 spec fn names_file(steps: [Step], left_out: Set<Int>, index: Int, name: Text) -> Bool {
   step = steps.get(index) else return false
-  not left_out.has(step.start) and any snippet in step.snippets { snippet.file == name }
+  not left_out.has(step.start()) and any snippet in step.snippets { snippet.file == name }
 }
 
 spec fn is_named_by(files: [File], number: Int, name: Text) -> Bool {
@@ -75,7 +70,7 @@ pub fn Lesson.files(self, left_out: Set<Int>) -> List<File> {
   languages = @languages()
   var files = List<File>(), named = Set<Text>()
   for index, step in @steps {
-    if left_out.has(step.start) { continue }
+    if left_out.has(step.start()) { continue }
     for at, snippet in step.snippets {
       invariant every name in named { is_named_by(files, index + 1, name) }
       invariant every i in 0..at { named.has(step.snippets[i].file) }
@@ -139,7 +134,7 @@ pub fn parse(text: Str, starter_names: [Text] = []) -> Lesson {
   }
 
   lines: List<Text> = text.lines().map(line => copy line)
-  var steps = List<Step>(), step = Step { title: none, start: 0, body: 0, end: lines.size }, at = 0
+  var steps = List<Step>(), step = Step { heading: none, end: lines.size }, at = 0
   var reader = Reader.new(), naming = Naming.new(starter_names), headings = List<Heading>()
   var prose = List<Int>(), definitions = List<Definition>()
   while at < lines.size {
@@ -183,10 +178,10 @@ pub fn parse(text: Str, starter_names: [Text] = []) -> Lesson {
         start = at - size
         margin = reader.item_margin(lines[start])
         begins_item = follows_bullet and not margin.is_empty()
-        heading = Heading { title, level, start, margin, begins_item }
+        heading = Heading { title, level, start, end: at, margin, begins_item }
         headings.push(heading)
         steps.push(Step { ..step, end: start, next: heading })
-        step = Step { title, margin, start, body: at, end: lines.size }
+        step = Step { heading, end: lines.size }
       }
     }
 

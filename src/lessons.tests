@@ -3,7 +3,7 @@ fn outline(text: Str) -> Text {
   var steps = List<Text>()
   for step in parse(text).steps {
     shown = step.snippets.map(snippet => snippet.lines.map(line => line.text).join(","))
-    steps.push("{step.title else "untitled"}: {shown.join(" | ")}")
+    steps.push("{step.heading?.title else "untitled"}: {shown.join(" | ")}")
   }
 
   steps.join("; ")
@@ -13,7 +13,7 @@ test "a step is a section that has snippets" {
   text = "```diff\n+a\n```\n# Intro\n## One\n```diff\n+b\n c\n```\nand\n~~~diff\n-d\n~~~\n# End"
   expect outline(text) == "untitled: +a; One: +b, c | -d"
   expect outline(text.replace("\n", "\r\n")) == outline(text)
-  expect parse(text).steps.map(step => (step.start, step.end)) == [(0, 3), (4, 13)]
+  expect parse(text).steps.map(step => (step.start(), step.end)) == [(0, 3), (4, 13)]
   expect parse(text).steps[1].snippets.map(snippet => (snippet.start, snippet.end))
     == [(5, 9), (10, 13)]
 }

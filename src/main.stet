@@ -135,7 +135,7 @@ fn mismatch(inputs: Inputs, outcomes: [Outcome]) -> Failure? {
     :stopped(stop) = outcome else continue
     step = inputs.lesson.steps[index]
     var message = "{inputs.lesson_path}:{step.snippets[stop.snippet].start + 1}: mismatch"
-    if step.title is some(title) { message.add(" in \"{title}\"") }
+    if step.heading is some(heading) { message.add(" in \"{heading.title}\"") }
     message.add("\n{explaining.explain(stop)}")
 
     later = outcomes.size - index - 1

@@ -25,7 +25,7 @@ spec fn is_fully_noted(step: Step, notes: [Note]) -> Bool {
     has_note(notes, snippet.end, "> **Where:**")
       or has_note(notes, snippet.end, "> **Mismatch:**")
       or has_note(notes, snippet.end, "> **Unverified:**")
-      or has_note(notes, step.body, "> **Unverified:**")
+      or has_note(notes, step.heading?.end else 0, "> **Unverified:**")
   }
 }
 
@@ -42,7 +42,7 @@ pub fn annotate(
   files = lesson.files(left_out)
   var notes = List<Note>()
   for index, step in lesson.steps {
-    if left_out.has(step.start) { continue }
+    if left_out.has(step.start()) { continue }
     notes.append(notes_for(step, index + 1, outcomes[index], files, starter_names))
   }
 
@@ -59,7 +59,10 @@ fn notes_for(
   claim if has_all_hints(step, outcome) { is_fully_noted(step, result) }
 
   // What wasn't checked is marked as unverified.
-  claim if outcome is :unverified { has_note(result, step.body, "> **Unverified:**") }
+  claim if outcome is :unverified {
+    has_note(result, step.heading?.end else 0, "> **Unverified:**")
+  }
+
   claim if outcome is :stopped(stop) {
     every i in stop.snippet + 1..step.snippets.size {
       has_note(result, step.snippets[i].end, "> **Unverified:**")
@@ -76,7 +79,7 @@ fn notes_for(
       later = step.snippets[stop.snippet + 1..].map(snippet => below(snippet, unverified_snippet))
       hint_notes(step, stop.hints) + [below(step.snippets[stop.snippet], text)] + later
     }
-    :unverified => [Note { at: step.body, text: unverified_step, margin: step.margin }]
+    :unverified => [at_top(step, unverified_step)]
   }
 }
 
@@ -93,6 +96,11 @@ fn hint_notes(step: Step, hints: [Hint]) -> List<Note> {
 
 fn below(snippet: Snippet, text: Str) -> Note {
   Note { at: snippet.end, text, margin: snippet.margin }
+}
+
+fn at_top(step: Step, text: Str) -> Note {
+  heading = step.heading else return Note { at: 0, text }
+  Note { at: heading.end, text, margin: heading.margin }
 }
 
 fn at_end(step: Step, text: Str) -> Note {
@@ -122,7 +130,7 @@ spec fn is_woven(out: Text, lines: [Text], end: Int, notes: [Note], left_out: Se
 fn weave(lesson: Lesson, notes: [Note], left_out: Set<Int>) -> Text {
   // A snippet with no note would look as if it had passed.
   proved require every step in lesson.steps {
-    left_out.has(step.start) or is_fully_noted(step, notes)
+    left_out.has(step.start()) or is_fully_noted(step, notes)
   }
 
   claim is_woven(result, lesson.lines, lesson.lines.size, notes, left_out)

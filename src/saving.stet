@@ -54,7 +54,7 @@ pub fn save(plan: Plan, lesson: Lesson, outcomes: [Outcome], left_out: Set<Int>)
       name == "{i + 1}"
         and outcomes[i] is :verified(_, _)
         and lesson.steps.get(i) is some(step)
-        and not left_out.has(step.start)
+        and not left_out.has(step.start())
     }
   }
 
@@ -72,7 +72,7 @@ pub fn save(plan: Plan, lesson: Lesson, outcomes: [Outcome], left_out: Set<Int>)
   files = lesson.files(left_out)
   for index, outcome in outcomes {
     :verified(program, _) = outcome else break
-    if left_out.has(lesson.steps[index].start) { continue }
+    if left_out.has(lesson.steps[index].start()) { continue }
     name = "{index + 1}"
     contents = checkpoints.folder(index + 1, program, files, target.copied, target.lone_name)
     folders.save(parent, name, contents) catch e { return unsaved("{parent.name_of(name)}: {e}") }

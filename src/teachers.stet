@@ -91,7 +91,7 @@ spec fn last_shown(
   file: Text,
 ) -> [Text] {
   step = steps.get(count - 1) else return texts(starter.lines(file))
-  if not left_out.has(step.start) and outcomes.get(count - 1) is some(:verified(program, _)) {
+  if not left_out.has(step.start()) and outcomes.get(count - 1) is some(:verified(program, _)) {
     return texts(program.lines(file))
   }
 
@@ -107,7 +107,7 @@ spec fn starts_from_unseen(
   index: Int,
 ) -> Bool {
   step = steps.get(index) else return false
-  not left_out.has(step.start)
+  not left_out.has(step.start())
     and outcomes.get(index - 1) is some(:verified(before, _))
     and any file: Text {
       texts(before.lines(file)) != last_shown(starter, steps, outcomes, left_out, index, file)
@@ -141,7 +141,7 @@ pub fn unseen_change(
       == (outcomes.get(index - 1) is some(:verified(before, _))
         and any file: Text { texts(before.lines(file)) != texts(pupils.lines(file)) })
 
-    is_printed = not left_out.has(steps[index].start)
+    is_printed = not left_out.has(steps[index].start())
     if is_printed and unseen is not none { return unseen }
 
     // No step is tried after a mismatch.
@@ -177,7 +177,7 @@ spec fn was_shown(
   text: Text,
 ) -> Bool {
   texts(starter.lines(file)).has(text) or any index in 0..min(count, steps.size) {
-    not left_out.has(steps[index].start)
+    not left_out.has(steps[index].start())
       and any line: Line { line.text == text and step_shows(steps[index], file, line) }
   }
 }
