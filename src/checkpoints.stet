@@ -1,6 +1,6 @@
-// Writes a checkpoint, and recognizes one that an earlier run wrote.
+// Lists a checkpoint's files, writes it, and recognizes one that an earlier run wrote.
 import ./folders { Contents }
-import ./lessons { File }
+import ./lessons { Step }
 import ./names { unnamed }
 import ./snippets { Line, Program }
 import ./wording
@@ -8,6 +8,64 @@ import ./wording
 const before_number = "**Checkpoint "
 const empty_ending = ".** Your program should now be empty."
 const whole_ending = ".** Your whole program should now look like this:"
+
+// A file that snippets change. `first_step` is the number, from 1, of the first step that does.
+pub data File { name: Text, language: Text, first_step: Int }
+
+// Whether this step isn't left out, and has a snippet for the file.
+spec fn names_file(steps: [Step], left_out: Set<Int>, index: Int, name: Text) -> Bool {
+  step = steps.get(index) else return false
+  not left_out.has(step.start()) and any snippet in step.snippets { snippet.file == name }
+}
+
+spec fn is_named_by(files: [File], number: Int, name: Text) -> Bool {
+  any file in files { file.name == name and file.first_step <= number }
+}
+
+// Lists the files in the order first named, by the steps whose first lines aren't in `left_out`.
+pub fn list_files(steps: [Step], left_out: Set<Int>) -> List<File> {
+  // A file counts from the first of those steps that has a snippet for it, and no sooner.
+  claim every file in result { names_file(steps, left_out, file.first_step - 1, file.name) }
+  claim every index: Int, name: Text {
+    if names_file(steps, left_out, index, name) { is_named_by(result, index + 1, name) }
+  }
+
+  languages = languages_of(steps)
+  var files = List<File>(), named = Set<Text>()
+  for index, step in steps {
+    if left_out.has(step.start()) { continue }
+    for at, snippet in step.snippets {
+      invariant every name in named { is_named_by(files, index + 1, name) }
+      invariant every i in 0..at { named.has(step.snippets[i].file) }
+      invariant every done in 0..index {
+        every name: Text {
+          if names_file(steps, left_out, done, name) { is_named_by(files, done + 1, name) }
+        }
+      }
+
+      name = snippet.file
+      if named.has(name) { continue }
+      named.add(name)
+      files.push(File { name, language: languages.get(name) else "", first_step: index + 1 })
+    }
+  }
+
+  files
+}
+
+// A file's language is the first that any of its snippets gives, if one does.
+fn languages_of(steps: [Step]) -> Map<Text, Text> {
+  var languages = Map<Text, Text>()
+  for step in steps {
+    for snippet in step.snippets {
+      if not snippet.language.is_empty() {
+        _ = languages.get_or_insert(snippet.file, snippet.language)
+      }
+    }
+  }
+
+  languages
+}
 
 // The files that a step's checkpoint shows.
 pub fn named_by(number: Int, files: [File]) -> List<File> {

@@ -1,9 +1,9 @@
 import ./helpers { starter_of }
-import ./lessons
+import ./parsing
 
 // The snippet's first line is line 2 of the lesson.
 fn why(starter: Str, snippet: Str) -> Text {
-  steps = lessons.parse("```diff\n{snippet}\n```").steps
+  steps = parsing.parse("```diff\n{snippet}\n```").steps
   :stopped(stop) = following.follow(starter_of(starter), steps)[0] else return "it applies"
   explain(stop)
 }

@@ -1,5 +1,6 @@
 import ./helpers { starter_of }
 import ./names { unnamed }
+import ./parsing
 
 // Follows a lesson that has these snippets in each step, and sums up the outcomes.
 fn outcomes(starter: Str, steps: List<List<Text>>) -> List<Text> {
@@ -9,7 +10,7 @@ fn outcomes(starter: Str, steps: List<List<Text>>) -> List<Text> {
     for snippet in step { text.add("```diff\n{snippet}\n```\n") }
   }
 
-  follow(starter_of(starter), lessons.parse(text).steps).map(summary)
+  follow(starter_of(starter), parsing.parse(text).steps).map(summary)
 }
 
 fn summary(outcome: Outcome) -> Text {

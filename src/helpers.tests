@@ -1,5 +1,5 @@
 // Short ways to write programs and snippets in tests, and to ask where a lesson is refused.
-import ./lessons
+import ./parsing
 import ./names { unnamed }
 import ./snippets { Line, Part, Program }
 
@@ -20,6 +20,6 @@ pub fn snippet_lines(text: Str) -> List<Line> {
 pub fn parts_of(text: Str) -> List<Part> { snippets.parse(snippet_lines(text)) }
 
 pub fn refused_line(text: Str) -> Int? {
-  _ = lessons.parse(text) catch e { return e.line_number }
+  _ = parsing.parse(text) catch e { return e.line_number }
   none
 }

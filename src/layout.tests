@@ -1,7 +1,7 @@
 // Builds lessons from blocks in nested lists and quotes, so it's known which steps and snippets the
 // pupil sees, and checks that just those are found, or else that the right line is refused.
 import ./helpers { refused_line }
-import ./lessons
+import ./parsing
 
 // What a list or a quote puts in front of its first line, and in front of its others.
 table Nest | opening: Str | margin: Str {
@@ -269,7 +269,7 @@ fn check_found(blocks: [Block]) {
   }
 
   var found = List<Text>()
-  for step in lessons.parse(text).steps {
+  for step in parsing.parse(text).steps {
     for snippet in step.snippets {
       found.push(
         "{step.heading?.title else "none"}: {snippet.lines.map(line => line.text).join(",")}"
@@ -376,7 +376,7 @@ test "a `#` heading counts wherever CommonMark shows it, unless it's in a quote"
   layout = Layout { nests, spelling, last_spelling: spelling }
   is_quoted = nests.first_items(3).has(:quote)
   for hash in Hash.all {
-    titles = lessons.parse(layout.wrap(hash.text)).headings.map(heading => heading.title)
+    titles = parsing.parse(layout.wrap(hash.text)).headings.map(heading => heading.title)
     expect (hash, titles.join(","))
       == (hash, if hash.is_shown and not is_quoted { "Step" } else { "" })
   }

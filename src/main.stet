@@ -111,7 +111,7 @@ fn chosen_file(inputs: Inputs, number: Int, asked: Text?) -> Text {
     (none, true) => "this lesson names its files, so --checkpoint needs --file NAME"
     (some(_), false) => "this lesson names no files, so --file can't be used"
     (some(name), true) => {
-      files = inputs.lesson.files(left_out: Set())
+      files = checkpoints.list_files(inputs.lesson.steps, left_out: Set())
       if checkpoints.named_by(number, files).any(file => file.name == name) { return name }
       "no snippet has named `{name}` by step {number}"
     }

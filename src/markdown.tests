@@ -1,4 +1,4 @@
-import ./lessons
+import ./parsing
 
 // Pieces of a line like `[label]: target "title"`, and whether CommonMark allows each in a link's
 // definition.
@@ -41,7 +41,7 @@ table Title | is_valid: Bool | text: Str {
 }
 
 fn headings_of(text: Str) -> List<Text> {
-  lessons.parse(text).headings.map(heading => "{heading.start}: {heading.title.first_bytes(1)}")
+  parsing.parse(text).headings.map(heading => "{heading.start}: {heading.title.first_bytes(1)}")
 }
 
 test "just the definitions that begin a paragraph are left out of an underlined heading" {

@@ -4,8 +4,8 @@ import ./checkpoints
 import ./flaws
 import ./following
 import ./helpers { program_of, refused_line, starter_of }
-import ./lessons
 import ./names { unnamed }
+import ./parsing
 import ./printing
 import ./pupil { obey }
 import ./snippets { Program }
@@ -238,7 +238,7 @@ fn write_lesson(starter: [Text], drafts: [Draft], is_careful: Bool) -> Example {
 }
 
 fn printed(lesson_text: Str, starter: [Text]) -> Text {
-  lesson = lessons.parse(lesson_text)
+  lesson = parsing.parse(lesson_text)
   program = starter_of(starter.map(line => "{line}\n").join(""))
   printing.annotate(lesson, following.follow(program, lesson.steps), Set())
 }
@@ -405,7 +405,7 @@ test "a lesson of several files is printed and saved as in the model" (
 
   steps = drafts.map(((last, others)) => others.first_items(3) + [last])
   (example, verified, applied) = write_named_lesson(start, first, steps, is_careful)
-  lesson = lessons.parse(example.lesson, starter.files.keys())
+  lesson = parsing.parse(example.lesson, starter.files.keys())
   outcomes = following.follow(starter, lesson.steps)
   (outline, hints) =
     without_details(printing.annotate(lesson, outcomes, Set.of(starter.files.keys())))
@@ -413,8 +413,13 @@ test "a lesson of several files is printed and saved as in the model" (
 
   for index, project in verified {
     :verified(program, _) = outcomes[index] else panic("a checkpoint was printed")
-    expect checkpoints.folder(index + 1, program, lesson.files(left_out: Set()), start.folder(), "")
-      == project.folder()
+    expect checkpoints.folder(
+      index + 1,
+      program,
+      checkpoints.list_files(lesson.steps, left_out: Set()),
+      start.folder(),
+      "",
+    ) == project.folder()
   }
 
   for index, snippet in applied {
@@ -520,7 +525,7 @@ test "the pupil's copy agrees with the model, and its hints alone lead to its ch
 ) {
   starter: List<Text> = codes.first_items(8).map(code => copy code.text)
   (example, built) = write_pupils_lesson(starter, sections, is_careful)
-  lesson = lessons.parse(example.lesson)
+  lesson = parsing.parse(example.lesson)
   start = starter_of(joined(starter))
   outcomes = following.follow(start, lesson.steps)
   left_out = teachers.section_lines(lesson)
@@ -543,7 +548,7 @@ test "every short snippet applies to every short program just as in the model" {
   for starter in sequences(["a", "b"], 4) {
     program = starter_of(starter.join("\n"))
     for shown in sequences(snippet_lines, 4) {
-      outcomes = following.follow(program, lessons.parse(fenced(shown)).steps)
+      outcomes = following.follow(program, parsing.parse(fenced(shown)).steps)
       found: List<Text>? = if outcomes[0] is :verified(checkpoint, _) {
         checkpoint.lines(unnamed).map(line => line.text)
       } else {

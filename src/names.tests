@@ -1,5 +1,5 @@
 import ./flaws { Flaw }
-import ./lessons { parse }
+import ./parsing { parse }
 
 test "a name's parts are plain, and none is empty or hidden" {
   for name in ["a", "css/style.css", "A_1/-b/c..d", "a."] { expect is_valid(name) }

@@ -1,9 +1,9 @@
 // Writes the lesson out again, with notes between its lines.
-import ./checkpoints
+import ./checkpoints { File }
 import ./explaining
 import ./following { Outcome, has_all_hints }
 import ./hints { Hint }
-import ./lessons { File, Lesson, Snippet, Step }
+import ./lessons { Lesson, Snippet, Step }
 
 // Markdown that goes after the lesson's first `at` lines. If it begins a list's item, a blank line
 // above it would end that item.
@@ -39,7 +39,7 @@ pub fn annotate(
   require outcomes.size == lesson.steps.size
   proved require every i, step in lesson.steps { has_all_hints(step, outcomes[i]) }
 
-  files = lesson.files(left_out)
+  files = checkpoints.list_files(lesson.steps, left_out)
   var notes = List<Note>()
   for index, step in lesson.steps {
     if left_out.has(step.start()) { continue }

@@ -1,10 +1,12 @@
 // Reads the lesson and the starter, and refuses them if they can't be used.
 import cli
 import io
+import ./checkpoints
 import ./failures { refusal, refusal_at, unusable }
 import ./folders
 import ./lessons { Lesson }
 import ./names { unnamed }
+import ./parsing
 import ./snippets { Program }
 
 // What the pupil begins with. `names` lists all of a folder's files, and is empty unless it's a
@@ -38,7 +40,7 @@ fn list_starter(source: cli.File?) -> Set<Text> {
 
 fn read_lesson(source: cli.File, starter_names: [Text]) -> Lesson {
   text = read_text(source)
-  lesson = lessons.parse(text, starter_names) catch e {
+  lesson = parsing.parse(text, starter_names) catch e {
     fail refusal_at(source.text(), e.line_number, e.flaw.message)
   }
 
@@ -60,7 +62,7 @@ fn read_program(source: cli.File?, listed: Set<Text>, lesson: Lesson) -> Program
   }
 
   folder = io.Folder.open_to_read(given.path()) catch e { fail unusable(e) }
-  for file in lesson.files(left_out: Set()) {
+  for file in checkpoints.list_files(lesson.steps, left_out: Set()) {
     if not listed.has(file.name) { continue }
     text = folder.read_text(file.name) catch e { fail unusable(e) }
     program.files[file.name] = snippets.starter_lines(without_mark(text))

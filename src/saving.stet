@@ -69,7 +69,7 @@ pub fn save(plan: Plan, lesson: Lesson, outcomes: [Outcome], left_out: Set<Int>)
     return unsaved(e.unquoted())
   }
 
-  files = lesson.files(left_out)
+  files = checkpoints.list_files(lesson.steps, left_out)
   for index, outcome in outcomes {
     :verified(program, _) = outcome else break
     if left_out.has(lesson.steps[index].start()) { continue }

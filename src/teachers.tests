@@ -1,6 +1,8 @@
+import ./parsing
+
 // Joins the lines that are outside the teacher's sections.
 fn kept(text: Str) -> Text {
-  lesson = lessons.parse(text)
+  lesson = parsing.parse(text)
   left_out = section_lines(lesson)
   var lines = List<Text>()
   for at, line in lesson.lines {
