@@ -1,3 +1,5 @@
+import ./flaws
+
 // Lists each step's title, and the lines of each of its snippets.
 fn outline(text: Str) -> Text {
   var steps = List<Text>()
@@ -37,7 +39,7 @@ test "a snippet in a comment isn't shown to the pupil" {
 test "a comment may begin on the line where another ends" {
   opening = each("<!-- x --> <!-- old", "<!--\nx --><!--", "<!--> <!--", "<!--\n--> <!--\n--> <!--")
   expect outline("{opening}\n# Old\n```diff\n+a\n```\n-->\n```diff\n+b\n```") == "untitled: +b"
-  expect parse("{opening}\n```diff\n+a\n```") fails Unreadable { flaw: :open_comment, .. }
+  expect parse("{opening}\n```diff\n+a\n```") fails flaws.Unreadable { flaw: :open_comment, .. }
 }
 
 test "a snippet after comments that are all closed is shown" {
@@ -56,7 +58,10 @@ test "a comment's mark in a sentence hides nothing" {
 }
 
 test "the comment that's never closed is the one reported" {
-  expect parse("<!--\nx\n--> <!--\n<!--") fails Unreadable { flaw: :open_comment, line_number: 3 }
+  expect parse("<!--\nx\n--> <!--\n<!--") fails flaws.Unreadable {
+    flaw: :open_comment,
+    line_number: 3,
+  }
 }
 
 test "a snippet in a list or a quote loses just its margin" {
@@ -75,15 +80,26 @@ test "only a whole fence of the same kind closes a block" {
 }
 
 test "Markdown that could hide a snippet is refused" {
-  expect parse("a\n```diff\n+a") fails Unreadable { flaw: :open_block, line_number: 2 }
-  expect parse("```text\na\n```diff\n+a\n```") fails Unreadable {
+  expect parse("a\n```diff\n+a") fails flaws.Unreadable { flaw: :open_block, line_number: 2 }
+  expect parse("```text\na\n```diff\n+a\n```") fails flaws.Unreadable {
     flaw: :open_block,
     line_number: 1,
   }
 
-  expect parse("<!--\n```diff\n+a\n```") fails Unreadable { flaw: :open_comment, line_number: 1 }
-  expect parse("<pre>\n```diff\n+a\n```") fails Unreadable { flaw: :open_element, line_number: 1 }
-  expect parse("  ```diff\n+a\n  ```") fails Unreadable { flaw: :outside_margin, line_number: 2 }
+  expect parse("<!--\n```diff\n+a\n```") fails flaws.Unreadable {
+    flaw: :open_comment,
+    line_number: 1,
+  }
+
+  expect parse("<pre>\n```diff\n+a\n```") fails flaws.Unreadable {
+    flaw: :open_element,
+    line_number: 1,
+  }
+
+  expect parse("  ```diff\n+a\n  ```") fails flaws.Unreadable {
+    flaw: :outside_margin,
+    line_number: 2,
+  }
 }
 
 test "an illustration ends where Markdown ends it, and hides no later snippet" {
@@ -101,7 +117,7 @@ test "an illustration ends where Markdown ends it, and hides no later snippet" {
 
 test "a forgotten closing fence doesn't hide a snippet in a list or a quote" {
   snippet = each("> ```diff\n> +a\n> ```", "1.  Add:\n    ```diff\n    +a\n    ```")
-  expect parse("```text\nout\n\n{snippet}\n\n```text\nout\n```") fails Unreadable {
+  expect parse("```text\nout\n\n{snippet}\n\n```text\nout\n```") fails flaws.Unreadable {
     flaw: :open_block,
     line_number: 1,
   }
@@ -111,7 +127,7 @@ test "a forgotten closing fence doesn't hide a block that's labelled as a change
   fence = "{each("", "> ", "- ", "    ")}{each("```", "````")}"
   expect parse(
     "```text\nout\n\n{fence}{each("patch", "diff:a.py", "js DIFF")}\n+a\n```"
-  ) fails Unreadable { flaw: :open_block, line_number: 1 }
+  ) fails flaws.Unreadable { flaw: :open_block, line_number: 1 }
   expect outline("```text\nout\n\n{fence}{each("dispatch", "js title=patch")}\n+a\n```") == ""
 }
 
@@ -160,7 +176,7 @@ test "a snippet counts if it's indented as an example, or hidden by an attribute
 
 test "an unclear label is refused wherever a snippet would count" {
   text = each("Write:\n\n    ```patch\n    +a\n    ```", "<div hidden>\n<br>\n```patch\n+a\n```")
-  expect parse(text) fails Unreadable { flaw: :unclear_label, line_number: 3 }
+  expect parse(text) fails flaws.Unreadable { flaw: :unclear_label, line_number: 3 }
 }
 
 test "marks aren't followed in a block that's labelled with just a language" {
@@ -179,7 +195,10 @@ test "a list that CommonMark takes for a paragraph keeps its snippets, and is no
 
 test "a quoted snippet keeps the margin of its opening fence" {
   expect outline(">```diff\n> +a\n> ```") == "untitled:  +a"
-  expect parse("> ```diff\n>+a\n> ```") fails Unreadable { flaw: :outside_margin, line_number: 2 }
+  expect parse("> ```diff\n>+a\n> ```") fails flaws.Unreadable {
+    flaw: :outside_margin,
+    line_number: 2,
+  }
 }
 
 test "a name on a block that isn't a snippet is ignored" {
