@@ -1,4 +1,5 @@
 // Lists a checkpoint's files, writes it, and recognizes one that an earlier run wrote.
+import ./editions { Edition }
 import ./folders { Contents }
 import ./lessons { Step }
 import ./names { unnamed }
@@ -13,33 +14,33 @@ const whole_ending = ".** Your whole program should now look like this:"
 pub data File { name: Text, language: Text, first_step: Int }
 
 // Whether this step isn't left out, and has a snippet for the file.
-spec fn names_file(steps: [Step], left_out: Set<Int>, index: Int, name: Text) -> Bool {
+spec fn names_file(steps: [Step], edition: Edition, index: Int, name: Text) -> Bool {
   step = steps.get(index) else return false
-  not left_out.has(step.start()) and any snippet in step.snippets { snippet.file == name }
+  edition.has_step(step) and any snippet in step.snippets { snippet.file == name }
 }
 
 spec fn is_named_by(files: [File], number: Int, name: Text) -> Bool {
   any file in files { file.name == name and file.first_step <= number }
 }
 
-// Lists the files in the order first named, by the steps whose first lines aren't in `left_out`.
-pub fn list_files(steps: [Step], left_out: Set<Int>) -> List<File> {
+// Lists the files that an edition's steps name, in the order that they first do.
+pub fn list_files(steps: [Step], edition: Edition) -> List<File> {
   // A file counts from the first of those steps that has a snippet for it, and no sooner.
-  claim every file in result { names_file(steps, left_out, file.first_step - 1, file.name) }
+  claim every file in result { names_file(steps, edition, file.first_step - 1, file.name) }
   claim every index: Int, name: Text {
-    if names_file(steps, left_out, index, name) { is_named_by(result, index + 1, name) }
+    if names_file(steps, edition, index, name) { is_named_by(result, index + 1, name) }
   }
 
   languages = languages_of(steps)
   var files = List<File>(), named = Set<Text>()
   for index, step in steps {
-    if left_out.has(step.start()) { continue }
+    if not edition.has_step(step) { continue }
     for at, snippet in step.snippets {
       invariant every name in named { is_named_by(files, index + 1, name) }
       invariant every i in 0..at { named.has(step.snippets[i].file) }
       invariant every done in 0..index {
         every name: Text {
-          if names_file(steps, left_out, done, name) { is_named_by(files, done + 1, name) }
+          if names_file(steps, edition, done, name) { is_named_by(files, done + 1, name) }
         }
       }
 

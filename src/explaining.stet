@@ -67,7 +67,7 @@ fn explain_missing(program: [Line], pattern: Pattern) -> Text {
 
 // Python has `...` as code, so it's only taken for a mistake if the program has no such line.
 fn is_indented_dots(program: [Line], line: Line) -> Bool {
-  snippets.is_left_out_mark(line.text.trim()) and not program.any(other => other.text == line.text)
+  snippets.is_dots(line.text.trim()) and not program.any(other => other.text == line.text)
 }
 
 // Guesses where the author meant a pattern to go, which may be partly outside the program. The

@@ -4,6 +4,7 @@
 import cli
 import io
 import ./checkpoints
+import ./editions { Edition }
 import ./explaining
 import ./failures { Failure, Refusal, refusal, refusal_at }
 import ./folders
@@ -58,27 +59,27 @@ fn run(options: Options) -> List<Failure> fails Refusal {
     return present([print_checkpoint(inputs, outcomes, number, options.file)])
   }
 
-  left_out = if options.pupil { teachers.section_lines(lesson) } else { Set<Int>() }
-  if options.pupil { refuse_unseen_change(inputs, outcomes, left_out) }
+  edition: Edition = if options.pupil { :pupils(teachers.section_lines(lesson)) } else { :whole }
+  if options.pupil { refuse_unseen_change(inputs, outcomes, edition) }
   plan = saving.plan_or_refuse(options.save, inputs)
-  if options.pupil { refuse_lost_definition(inputs, left_out) }
+  if options.pupil { refuse_lost_definition(inputs, edition) }
 
   // Writing begins here. Saving comes first, since a closed pipe would end the run, and since a run
   // that loses a race for the folder is refused.
-  unsaved = saving.save(plan, lesson, outcomes, left_out)
-  unprinted = print(printing.annotate(lesson, outcomes, starter.names, left_out))
+  unsaved = saving.save(plan, lesson, outcomes, edition)
+  unprinted = print(printing.annotate(lesson, outcomes, starter.names, edition))
   present([unprinted else mismatch(inputs, outcomes), unsaved])
 }
 
 fn present(possible: [Failure?]) -> List<Failure> { possible.filter_map(failure => failure) }
 
-fn refuse_unseen_change(inputs: Inputs, outcomes: [Outcome], left_out: Set<Int>) {
+fn refuse_unseen_change(inputs: Inputs, outcomes: [Outcome], edition: Edition) {
   proved require every i in 1..outcomes.size {
     if outcomes[i] is :verified(_, _) { outcomes[i - 1] is :verified(_, _) }
   }
 
   steps = inputs.lesson.steps
-  index = teachers.unseen_change(inputs.starter.program, steps, outcomes, left_out) else return
+  index = teachers.unseen_change(inputs.starter.program, steps, outcomes, edition) else return
   snippet = steps[index].snippets.first_where(shown => shown.has_changes())
     else panic("only a snippet changes the program")
   reason = "--pupil would leave out this snippet, but a later step builds on its changes: "
@@ -86,8 +87,8 @@ fn refuse_unseen_change(inputs: Inputs, outcomes: [Outcome], left_out: Set<Int>)
   fail refusal_at(inputs.lesson_path, snippet.start + 1, reason)
 }
 
-fn refuse_lost_definition(inputs: Inputs, left_out: Set<Int>) {
-  at = teachers.lost_definition(inputs.lesson, left_out) else return
+fn refuse_lost_definition(inputs: Inputs, edition: Edition) {
+  at = teachers.lost_definition(inputs.lesson, edition) else return
   reason = "--pupil would leave out this definition, but the pupil's text uses its label: "
     + "move it out of the teacher's section"
   fail refusal_at(inputs.lesson_path, at + 1, reason)
@@ -111,7 +112,7 @@ fn chosen_file(inputs: Inputs, number: Int, asked: Text?) -> Text {
     (none, true) => "this lesson names its files, so --checkpoint needs --file NAME"
     (some(_), false) => "this lesson names no files, so --file can't be used"
     (some(name), true) => {
-      files = checkpoints.list_files(inputs.lesson.steps, left_out: Set())
+      files = checkpoints.list_files(inputs.lesson.steps, Edition.whole)
       if checkpoints.named_by(number, files).any(file => file.name == name) { return name }
       "no snippet has named `{name}` by step {number}"
     }

@@ -1,6 +1,7 @@
 // Compares the printed lesson with a slow model of the rules, which uses none of the program's code
 // and tries every place. Lessons are built from a few lines, so that they often repeat.
 import ./checkpoints
+import ./editions { Edition }
 import ./flaws
 import ./following
 import ./helpers { program_of, refused_line, starter_of }
@@ -240,7 +241,7 @@ fn write_lesson(starter: [Text], drafts: [Draft], is_careful: Bool) -> Example {
 fn printed(lesson_text: Str, starter: [Text]) -> Text {
   lesson = parsing.parse(lesson_text)
   program = starter_of(starter.map(line => "{line}\n").join(""))
-  printing.annotate(lesson, following.follow(program, lesson.steps), Set())
+  printing.annotate(lesson, following.follow(program, lesson.steps), Set(), :whole)
 }
 
 // Cuts each note down to its label, and also returns the whole hints, without their margins.
@@ -408,7 +409,7 @@ test "a lesson of several files is printed and saved as in the model" (
   lesson = parsing.parse(example.lesson, starter.files.keys())
   outcomes = following.follow(starter, lesson.steps)
   (outline, hints) =
-    without_details(printing.annotate(lesson, outcomes, Set.of(starter.files.keys())))
+    without_details(printing.annotate(lesson, outcomes, Set.of(starter.files.keys()), :whole))
   expect outline == example.expected
 
   for index, project in verified {
@@ -416,7 +417,7 @@ test "a lesson of several files is printed and saved as in the model" (
     expect checkpoints.folder(
       index + 1,
       program,
-      checkpoints.list_files(lesson.steps, left_out: Set()),
+      checkpoints.list_files(lesson.steps, :whole),
       start.folder(),
       "",
     ) == project.folder()
@@ -528,12 +529,12 @@ test "the pupil's copy agrees with the model, and its hints alone lead to its ch
   lesson = parsing.parse(example.lesson)
   start = starter_of(joined(starter))
   outcomes = following.follow(start, lesson.steps)
-  left_out = teachers.section_lines(lesson)
-  unseen = teachers.unseen_change(start, lesson.steps, outcomes, left_out)
+  edition = Edition.pupils(teachers.section_lines(lesson))
+  unseen = teachers.unseen_change(start, lesson.steps, outcomes, edition)
   expect (unseen is none) == (built is not none)
   programs = built else return
 
-  (outline, hints) = without_details(printing.annotate(lesson, outcomes, Set(), left_out))
+  (outline, hints) = without_details(printing.annotate(lesson, outcomes, Set(), edition))
   expect outline == example.expected
 
   var program = copy starter

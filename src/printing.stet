@@ -1,5 +1,6 @@
 // Writes the lesson out again, with notes between its lines.
 import ./checkpoints { File }
+import ./editions { Edition }
 import ./explaining
 import ./following { Outcome, has_all_hints }
 import ./hints { Hint }
@@ -29,24 +30,23 @@ spec fn is_fully_noted(step: Step, notes: [Note]) -> Bool {
   }
 }
 
-// `left_out` has the indexes of lines not to print. A step's notes are left out with its heading.
 pub fn annotate(
   lesson: Lesson,
   outcomes: [Outcome],
   starter_names: Set<Text>,
-  left_out: Set<Int> = Set(),
+  edition: Edition,
 ) -> Text {
   require outcomes.size == lesson.steps.size
   proved require every i, step in lesson.steps { has_all_hints(step, outcomes[i]) }
 
-  files = checkpoints.list_files(lesson.steps, left_out)
+  files = checkpoints.list_files(lesson.steps, edition)
   var notes = List<Note>()
   for index, step in lesson.steps {
-    if left_out.has(step.start()) { continue }
+    if not edition.has_step(step) { continue }
     notes.append(notes_for(step, index + 1, outcomes[index], files, starter_names))
   }
 
-  weave(lesson, notes, left_out)
+  weave(lesson, notes, edition)
 }
 
 fn notes_for(
@@ -108,32 +108,32 @@ fn at_end(step: Step, text: Str) -> Note {
   Note { at: step.end, text, margin: next.margin, begins_item: next.begins_item }
 }
 
-// This range of lines as they were written, apart from those that are left out.
-spec fn kept_bytes(lines: [Text], start: Int, end: Int, left_out: Set<Int>) -> [u8] {
+// This range of lines as they were written, apart from those that the edition cuts.
+spec fn kept_bytes(lines: [Text], start: Int, end: Int, edition: Edition) -> [u8] {
   if end <= start { return [] }
   last = lines.get(end - 1) else return []
-  above = kept_bytes(lines, start, end - 1, left_out)
-  if left_out.has(end - 1) { above } else { above + last.bytes + ['\n'] }
+  above = kept_bytes(lines, start, end - 1, edition)
+  if edition.has_line(end - 1) { above + last.bytes + ['\n'] } else { above }
 }
 
 // Whether `out` is the kept lines before `end`, in order, with other text only where notes go.
-spec fn is_woven(out: Text, lines: [Text], end: Int, notes: [Note], left_out: Set<Int>) -> Bool {
-  note = notes.last() else return out.bytes == kept_bytes(lines, 0, end, left_out)
+spec fn is_woven(out: Text, lines: [Text], end: Int, notes: [Note], edition: Edition) -> Bool {
+  note = notes.last() else return out.bytes == kept_bytes(lines, 0, end, edition)
   0 <= note.at <= end <= lines.size and any above: Text, noted: Text {
-    is_woven(above, lines, note.at, notes[..notes.size - 1], left_out)
+    is_woven(above, lines, note.at, notes[..notes.size - 1], edition)
       and above.bytes.is_prefix_of(noted.bytes)
-      and out.bytes == noted.bytes + kept_bytes(lines, note.at, end, left_out)
+      and out.bytes == noted.bytes + kept_bytes(lines, note.at, end, edition)
   }
 }
 
 // Puts each note in its place, with a blank line on each side so that it joins no paragraph.
-fn weave(lesson: Lesson, notes: [Note], left_out: Set<Int>) -> Text {
+fn weave(lesson: Lesson, notes: [Note], edition: Edition) -> Text {
   // A snippet with no note would look as if it had passed.
   proved require every step in lesson.steps {
-    left_out.has(step.start()) or is_fully_noted(step, notes)
+    if edition.has_step(step) { is_fully_noted(step, notes) }
   }
 
-  claim is_woven(result, lesson.lines, lesson.lines.size, notes, left_out)
+  claim is_woven(result, lesson.lines, lesson.lines.size, notes, edition)
 
   lines = lesson.lines
   var out = "", done = 0
@@ -145,10 +145,10 @@ fn weave(lesson: Lesson, notes: [Note], left_out: Set<Int>) -> Text {
     } else {
       done == notes[index - 1].at
         and 0 <= done <= lines.size
-        and is_woven(above, lines, done, notes[..index - 1], left_out)
+        and is_woven(above, lines, done, notes[..index - 1], edition)
     }
 
-    add_lines(edit out, lines, done, note.at, left_out)
+    add_lines(edit out, lines, done, note.at, edition)
     spec above = out
     is_after_blank = done < note.at and lines[note.at - 1].is_blank()
     done = note.at
@@ -169,15 +169,15 @@ fn weave(lesson: Lesson, notes: [Note], left_out: Set<Int>) -> Text {
     }
   }
 
-  add_lines(edit out, lines, done, lines.size, left_out)
+  add_lines(edit out, lines, done, lines.size, edition)
   out
 }
 
-fn add_lines(edit out: Text, lines: [Text], start: Int, end: Int, left_out: Set<Int>) {
+fn add_lines(edit out: Text, lines: [Text], start: Int, end: Int, edition: Edition) {
   require 0 <= start <= end <= lines.size
-  claim out.bytes == (old out).bytes + kept_bytes(lines, start, end, left_out)
+  claim out.bytes == (old out).bytes + kept_bytes(lines, start, end, edition)
 
   for at in start..end {
-    if not left_out.has(at) { out.add("{lines[at]}\n") }
+    if edition.has_line(at) { out.add("{lines[at]}\n") }
   }
 }

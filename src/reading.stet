@@ -2,6 +2,7 @@
 import cli
 import io
 import ./checkpoints
+import ./editions { Edition }
 import ./failures { refusal, refusal_at, unusable }
 import ./folders
 import ./lessons { Lesson }
@@ -62,7 +63,7 @@ fn read_program(source: cli.File?, listed: Set<Text>, lesson: Lesson) -> Program
   }
 
   folder = io.Folder.open_to_read(given.path()) catch e { fail unusable(e) }
-  for file in checkpoints.list_files(lesson.steps, left_out: Set()) {
+  for file in checkpoints.list_files(lesson.steps, Edition.whole) {
     if not listed.has(file.name) { continue }
     text = folder.read_text(file.name) catch e { fail unusable(e) }
     program.files[file.name] = snippets.starter_lines(without_mark(text))

@@ -2,6 +2,7 @@
 import cli
 import io
 import ./checkpoints
+import ./editions { Edition }
 import ./failures { Failure, Refusal, refusal, unusable }
 import ./folders { Contents }
 import ./following { Outcome }
@@ -46,7 +47,7 @@ fn files_to_copy(source: cli.File, names: Set<Text>) -> Contents {
 
 // Returns none if all went well. It's refused only if another run has made the folder since the
 // plan, and has then written nothing.
-pub fn save(plan: Plan, lesson: Lesson, outcomes: [Outcome], left_out: Set<Int>) -> Failure?
+pub fn save(plan: Plan, lesson: Lesson, outcomes: [Outcome], edition: Edition) -> Failure?
     fails Refusal {
   // A folder is saved only for a verified step that's printed, under that step's number.
   claim before folders.save(_, name, _) {
@@ -54,7 +55,7 @@ pub fn save(plan: Plan, lesson: Lesson, outcomes: [Outcome], left_out: Set<Int>)
       name == "{i + 1}"
         and outcomes[i] is :verified(_, _)
         and lesson.steps.get(i) is some(step)
-        and not left_out.has(step.start())
+        and edition.has_step(step)
     }
   }
 
@@ -69,10 +70,10 @@ pub fn save(plan: Plan, lesson: Lesson, outcomes: [Outcome], left_out: Set<Int>)
     return unsaved(e.unquoted())
   }
 
-  files = checkpoints.list_files(lesson.steps, left_out)
+  files = checkpoints.list_files(lesson.steps, edition)
   for index, outcome in outcomes {
     :verified(program, _) = outcome else break
-    if left_out.has(lesson.steps[index].start()) { continue }
+    if not edition.has_step(lesson.steps[index]) { continue }
     name = "{index + 1}"
     contents = checkpoints.folder(index + 1, program, files, target.copied, target.lone_name)
     folders.save(parent, name, contents) catch e { return unsaved("{parent.name_of(name)}: {e}") }

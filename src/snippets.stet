@@ -36,7 +36,7 @@ spec fn is_alone(text: [u8], dots: [u8]) -> Bool {
 
 spec fn leaves_code_out(text: [u8]) -> Bool { is_alone(text, "...") or is_alone(text, "…") }
 
-pub fn is_left_out_mark(text: Str) -> Bool {
+pub fn is_dots(text: Str) -> Bool {
   claim result == leaves_code_out(text)
 
   text.trim_end() is "..." | "…"
@@ -112,7 +112,7 @@ pub fn parse(lines: [Line]) -> List<Part> {
     invariant is_run_read_as(runs[runs.size - 1], run)
 
     proof split_one_more(lines[..at], line)
-    if not is_left_out_mark(line.text) {
+    if not is_dots(line.text) {
       run.push(read_mark(line))
     } else if not run.is_empty() {
       parts.push(Part { lines: replace(edit run, []) })

@@ -1,6 +1,7 @@
 // Finds the teacher's sections, which the pupil's copy leaves out, and checks that the rest adds up
 // without them.
 import ./applying { texts }
+import ./editions { Edition }
 import ./following { Outcome, follow, step_shows }
 import ./lessons { Heading, Lesson, Step }
 import ./links
@@ -57,45 +58,45 @@ pub fn section_lines(lesson: Lesson) -> Set<Int> {
   found
 }
 
-// Returns the index of the first line that's left out, though the pupil's text needs its
+// Returns the index of the first line that's cut, though the pupil's text needs its
 // definition.
-pub fn lost_definition(lesson: Lesson, left_out: Set<Int>) -> Int? {
-  cut = lesson.definitions.filter(definition => left_out.has(definition.at))
+pub fn lost_definition(lesson: Lesson, edition: Edition) -> Int? {
+  cut = lesson.definitions.filter(definition => not edition.has_line(definition.at))
   if cut.is_empty() { return none }
 
-  var needed = links.labels_in(pupils_prose(lesson, left_out))
+  var needed = links.labels_in(pupils_prose(lesson, edition))
   for definition in lesson.definitions {
-    if not left_out.has(definition.at) { _ = needed.swap_remove(definition.label) }
+    if edition.has_line(definition.at) { _ = needed.swap_remove(definition.label) }
   }
 
   cut.first_where(definition => needed.has(definition.label))?.at
 }
 
 // Code and the teacher's sections become empty lines.
-fn pupils_prose(lesson: Lesson, left_out: Set<Int>) -> Text {
+fn pupils_prose(lesson: Lesson, edition: Edition) -> Text {
   var lines: List<Text> = List.filled(lesson.lines.size, "")
   for at in lesson.prose {
-    if not left_out.has(at) { lines[at] = markdown.without_margin(lesson.lines[at]) }
+    if edition.has_line(at) { lines[at] = markdown.without_margin(lesson.lines[at]) }
   }
 
   lines.join("\n")
 }
 
-// A file after the first `count` steps, by the last of their checkpoints that isn't left out.
+// A file after the first `count` steps, by the last of their checkpoints that the edition has.
 spec fn last_shown(
   starter: Program,
   steps: [Step],
   outcomes: [Outcome],
-  left_out: Set<Int>,
+  edition: Edition,
   count: Int,
   file: Text,
 ) -> [Text] {
   step = steps.get(count - 1) else return texts(starter.lines(file))
-  if not left_out.has(step.start()) and outcomes.get(count - 1) is some(:verified(program, _)) {
+  if edition.has_step(step) and outcomes.get(count - 1) is some(:verified(program, _)) {
     return texts(program.lines(file))
   }
 
-  last_shown(starter, steps, outcomes, left_out, count - 1, file)
+  last_shown(starter, steps, outcomes, edition, count - 1, file)
 }
 
 // Whether this is a pupil's step, and is tried on a checkpoint other than the pupil's last.
@@ -103,14 +104,14 @@ spec fn starts_from_unseen(
   starter: Program,
   steps: [Step],
   outcomes: [Outcome],
-  left_out: Set<Int>,
+  edition: Edition,
   index: Int,
 ) -> Bool {
   step = steps.get(index) else return false
-  not left_out.has(step.start())
+  edition.has_step(step)
     and outcomes.get(index - 1) is some(:verified(before, _))
     and any file: Text {
-      texts(before.lines(file)) != last_shown(starter, steps, outcomes, left_out, index, file)
+      texts(before.lines(file)) != last_shown(starter, steps, outcomes, edition, index, file)
     }
 }
 
@@ -120,28 +121,27 @@ pub fn unseen_change(
   starter: Program,
   steps: [Step],
   outcomes: [Outcome],
-  left_out: Set<Int>,
+  edition: Edition,
 ) -> Int? {
   require outcomes.size == steps.size
   proved require every i in 1..outcomes.size {
     if outcomes[i] is :verified(_, _) { outcomes[i - 1] is :verified(_, _) }
   }
 
-  claim (result is not none) == any index in 0..steps.size {
-    starts_from_unseen(starter, steps, outcomes, left_out, index)
-  }
+  claim (result is not none)
+    == any index in 0..steps.size { starts_from_unseen(starter, steps, outcomes, edition, index) }
 
   var pupils = copy starter, unseen: Int? = none
   for index, outcome in outcomes {
     invariant every file: Text {
-      texts(pupils.lines(file)) == last_shown(starter, steps, outcomes, left_out, index, file)
+      texts(pupils.lines(file)) == last_shown(starter, steps, outcomes, edition, index, file)
     }
 
     invariant (unseen is not none)
       == (outcomes.get(index - 1) is some(:verified(before, _))
         and any file: Text { texts(before.lines(file)) != texts(pupils.lines(file)) })
 
-    is_printed = not left_out.has(steps[index].start())
+    is_printed = edition.has_step(steps[index])
     if is_printed and unseen is not none { return unseen }
 
     // No step is tried after a mismatch.
@@ -171,13 +171,13 @@ fn has_same_text(a: [Line], b: [Line]) -> Bool {
 spec fn was_shown(
   starter: Program,
   steps: [Step],
-  left_out: Set<Int>,
+  edition: Edition,
   count: Int,
   file: Text,
   text: Text,
 ) -> Bool {
   texts(starter.lines(file)).has(text) or any index in 0..min(count, steps.size) {
-    not left_out.has(steps[index].start())
+    edition.has_step(steps[index])
       and any line: Line { line.text == text and step_shows(steps[index], file, line) }
   }
 }
@@ -187,17 +187,15 @@ spec fn was_shown(
 pub proof fn gives_nothing_away(
   starter: Program,
   steps: [Step],
-  left_out: Set<Int>,
+  edition: Edition,
   count: Int,
   file: Text,
 ) {
   require 0 <= count <= steps.size
-  require unseen_change(starter, steps, follow(starter, steps), left_out) is none
-  claim every text in last_shown(starter, steps, follow(starter, steps), left_out, count, file) {
-    was_shown(starter, steps, left_out, count, file, text)
+  require unseen_change(starter, steps, follow(starter, steps), edition) is none
+  claim every text in last_shown(starter, steps, follow(starter, steps), edition, count, file) {
+    was_shown(starter, steps, edition, count, file, text)
   }
 
-  if count > 0 {
-    gives_nothing_away(starter, steps, left_out, count - 1, file)
-  }
+  if count > 0 { gives_nothing_away(starter, steps, edition, count - 1, file) }
 }

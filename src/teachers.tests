@@ -3,10 +3,10 @@ import ./parsing
 // Joins the lines that are outside the teacher's sections.
 fn kept(text: Str) -> Text {
   lesson = parsing.parse(text)
-  left_out = section_lines(lesson)
+  teachers_lines = section_lines(lesson)
   var lines = List<Text>()
   for at, line in lesson.lines {
-    if not left_out.has(at) { lines.push(line) }
+    if not teachers_lines.has(at) { lines.push(line) }
   }
 
   lines.join("\n")

@@ -1,0 +1,23 @@
+// How much of a lesson is printed and saved: the whole of it, or the pupil's copy.
+import ./lessons { Step }
+
+// `cut_lines` has the indexes of the lines in the teacher's sections.
+pub type Edition = whole | pupils(cut_lines: Set<Int>)
+
+spec fn cuts(edition: Edition, at: Int) -> Bool { edition is :pupils(lines) and lines.has(at) }
+
+pub fn Edition.has_line(self, at: Int) -> Bool {
+  claim result != cuts(self, at)
+
+  match self {
+    :whole => true
+    :pupils(cut_lines) => not cut_lines.has(at)
+  }
+}
+
+// A step goes with its heading, and takes its hints, marks, checkpoint and folder with it.
+pub fn Edition.has_step(self, step: Step) -> Bool {
+  claim result != cuts(self, step.heading?.start else 0)
+
+  @has_line(step.start())
+}
