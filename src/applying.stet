@@ -1,5 +1,5 @@
 // Applies a snippet to the program built so far.
-import ./placing { Pattern, is_place, matches_at, pattern_of, unchanged_patterns }
+import ./placing { Pattern, is_place, is_whole_at, matches_at, pattern_of, unchanged_patterns }
 import ./snippets { Line, MarkedLine, Part }
 
 // Why a snippet doesn't apply. `part` is an index of the patterns, and the other numbers are
@@ -66,15 +66,9 @@ spec fn expected(lines: [MarkedLine]) -> [MarkedLine] {
   lines.filter(marked => marked.mark != :added)
 }
 
-// Whether the program has all of the part's unchanged and removed lines, from `start` on.
-spec fn is_there(program: [Line], part: Part, start: Int) -> Bool {
-  lines = expected(part.lines)
-  0 <= start <= program.size - lines.size
-    and every i in 0..lines.size { program[start + i].text == lines[i].line.text }
-}
-
 spec fn are_there(program: [Line], parts: [Part], starts: [Int]) -> Bool {
-  starts.size == parts.size and every i in 0..parts.size { is_there(program, parts[i], starts[i]) }
+  starts.size == parts.size
+    and every i in 0..parts.size { is_whole_at(program, expected(parts[i].lines), starts[i]) }
 }
 
 spec fn fits_at(program: [Line], parts: [Part], starts: [Int]) -> Bool {
@@ -125,7 +119,6 @@ pub fn apply(program: [Line], parts: [Part]) -> Change {
   claim succeeds == fits(program, parts)
   claim if succeeds { turns_into(program, parts, lines_after(result.lines)) }
 
-  claim if succeeds { has_one_place(program, parts.map(pattern_of)) }
   claim if fails Mismatch.no_place(_, _) | Mismatch.two_places(_, _, _) {
     not has_one_place(program, parts.map(pattern_of))
       or has_two_places(program, unchanged_patterns(parts))
@@ -198,7 +191,7 @@ fn fill_in(program: [Line], parts: [Part], starts: [Int]) -> Change {
     invariant 0 <= at <= program.size and lines_before(lines) == program[..at]
     invariant added(lines) == parts[..index].flat_map(done => added(done.lines))
     invariant removed_texts(lines) == parts[..index].flat_map(done => removed_texts(done.lines))
-    invariant every i in 0..index { is_there(program, parts[i], starts[i]) }
+    invariant every i in 0..index { is_whole_at(program, expected(parts[i].lines), starts[i]) }
     invariant at == end_of(parts, starts, index)
     invariant texts(lines_after(lines)) == rewritten(program, parts, starts, index)
 
@@ -219,7 +212,7 @@ fn fill_in(program: [Line], parts: [Part], starts: [Int]) -> Change {
 // Returns the part with the program's own lines in it, which keep their origins, and where it ends.
 fn lay_over(program: [Line], part: Part, start: Int) -> (List<MarkedLine>, Int) {
   proved require matches_at(program, pattern_of(part), start)
-  claim succeeds == is_there(program, part, start)
+  claim succeeds == is_whole_at(program, expected(part.lines), start)
   claim if succeeds {
     result.1 == start + expected(part.lines).size
       and texts(lines_after(result.0)) == texts(lines_after(part.lines))

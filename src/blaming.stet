@@ -1,5 +1,5 @@
 // Tells a snippet whose parts are out of order from one with a part that isn't in the program.
-import ./placing { Pattern }
+import ./placing { Pattern, is_whole_at }
 import ./snippets { Line }
 
 pub type Fault =
@@ -7,21 +7,15 @@ pub type Fault =
   | missing_part(Pattern)
   | missing_line(Line)  // The first part that isn't there removes this line, which is nowhere.
 
-// Whether the program has all of a pattern's lines from `start` on, even the removed ones.
-spec fn is_whole_at(program: [Line], pattern: Pattern, start: Int) -> Bool {
-  0 <= start <= program.size - pattern.lines.size
-    and every i in 0..pattern.lines.size { program[start + i].text == pattern.lines[i].line.text }
-}
-
 spec fn is_anywhere(program: [Line], pattern: Pattern) -> Bool {
-  any start: Int { is_whole_at(program, pattern, start) }
+  any start: Int { is_whole_at(program, pattern.lines, start) }
 }
 
 // `part` is the one that found no place below those before it.
 pub fn blame(program: [Line], patterns: [Pattern], part: Int) -> Fault {
   require 0 <= part < patterns.size
   claim (result is :order(_)) == every pattern in patterns { is_anywhere(program, pattern) }
-  claim if result is :order(start) { is_whole_at(program, patterns[part], start) }
+  claim if result is :order(start) { is_whole_at(program, patterns[part].lines, start) }
   claim if result is :missing_part(pattern) { not is_anywhere(program, pattern) }
   claim if result is :missing_line(gone) {
     every line in program { line.text != gone.text }
@@ -64,7 +58,7 @@ fn positions_in(program: [Line]) -> Positions {
 fn find_whole(program: [Line], positions: Positions, pattern: Pattern) -> Int? {
   proved require covers(positions, program)
   claim if result is some(start) {
-    is_whole_at(program, pattern, start)
+    is_whole_at(program, pattern.lines, start)
   } else {
     not is_anywhere(program, pattern)
   }
@@ -74,7 +68,7 @@ fn find_whole(program: [Line], positions: Positions, pattern: Pattern) -> Int? {
     pattern.lines.find_min_by(marked => positions.get(marked.line.text)?.size else 0) else return 0
   found = try positions.get(pattern.lines[rarest].line.text)
   for index, at in found {
-    invariant every i in 0..index { not is_whole_at(program, pattern, found[i] - rarest) }
+    invariant every i in 0..index { not is_whole_at(program, pattern.lines, found[i] - rarest) }
 
     if matches_whole(program, pattern, at - rarest) { return at - rarest }
   }
@@ -83,7 +77,7 @@ fn find_whole(program: [Line], positions: Positions, pattern: Pattern) -> Int? {
 }
 
 fn matches_whole(program: [Line], pattern: Pattern, start: Int) -> Bool {
-  claim result == is_whole_at(program, pattern, start)
+  claim result == is_whole_at(program, pattern.lines, start)
 
   if not 0 <= start <= program.size - pattern.lines.size { return false }
   for i, marked in pattern.lines {

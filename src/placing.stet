@@ -54,6 +54,12 @@ pub spec fn matches_at(program: [Line], pattern: Pattern, start: Int) -> Bool {
   }
 }
 
+// Whether the program has all of these lines from `start` on, even those that don't decide a place.
+pub spec fn is_whole_at(program: [Line], lines: [MarkedLine], start: Int) -> Bool {
+  0 <= start <= program.size - lines.size
+    and every i in 0..lines.size { program[start + i].text == lines[i].line.text }
+}
+
 // A place for a snippet has a start for each pattern. They're in order and don't overlap, and a
 // `...` between two of them may stand for any number of lines, even none.
 pub spec fn is_place(program: [Line], patterns: [Pattern], starts: [Int]) -> Bool {
