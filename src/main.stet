@@ -42,7 +42,7 @@ Options is cli.Cli {
 claim never uses files except [files.read, folders.create, folders.save]
 claim before folders.save(_, _, _) { folders.create returned _ }
 
-fn main() -> u8 {
+pub fn main() -> u8 {
   options = cli.read<Options>("addup") catch e { return cli.report(e) }
   found = run(options) catch e { [Failure { trouble: :bad_input, message: e.message }] }
   for failure in found { io.print_error("addup: {failure.message}") }

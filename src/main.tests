@@ -4,31 +4,14 @@ import server/scenarios {
   CommandResult, check_concurrent, main_host, run_command, start_command, write_file,
 }
 import ./flaws { Flaw }
-
-fn with_files(lesson: Str, starter: Str, scene: fn()) {
-  scenarios.run(
-    main,
-    autostart: false,
-    files: [("lesson.md", lesson), ("start.py", starter)],
-    scene,
-  )
+import ./command/harness {
+  Files, added_since, all_files, files_of, is_folder, make_link, refused, run_saving, with_files,
+  with_folder,
 }
-
-const two_steps = """
-  # One
-  ```diff python
-   a
-  +b
-  ```
-  Run it.
-  # Two
-  1. Tidy up:
-     ```diff
-     -a
-     ```
-  2. Run it again.
-
-  """
+import ./command/samples {
+  adds_a, already_exists, already_printed, answers_b, cat_lesson, game, game_mismatch, lost_link,
+  picture, printed_a, printed_game, two_steps, unclear_label, unseen_change,
+}
 
 test "each snippet has a hint, and each step ends with a checkpoint" with scenarios {
   expected = """
@@ -166,10 +149,6 @@ test "one checkpoint can be printed by itself, if it's verified" with scenarios 
   })
 }
 
-fn refused(message: Str) -> CommandResult {
-  CommandResult { exit_code: 2, stderr: "addup: {message}\n" }
-}
-
 test "input that can't be used prints no lesson" with scenarios {
   with_files(two_steps, "a", () => {
     expect run_command("gone.md") == refused("gone.md: no such file or folder")
@@ -193,8 +172,6 @@ fn expect_refused(lesson: Str, line_number: Int, message: Str) {
   })
 }
 
-const adds_a = "# One\n\n```diff\n+a\n```\n\n"
-
 // Expects that Markdown below a snippet is printed, and has no other effect.
 fn expect_ordinary(text: Str) {
   hint = "> **Where:** Add 1 new line to your empty file."
@@ -204,9 +181,6 @@ fn expect_ordinary(text: Str) {
       == CommandResult { stdout: "{adds_a}{hint}\n\n{text}\n\n{checkpoint}\n" }
   })
 }
-
-const unclear_label =
-  "this block's label is unclear: open a snippet with `diff`, or an illustration with `text`"
 
 test "a block that's labelled as a change, but isn't a snippet, is refused" with scenarios {
   label = each("patch", "diff:main.py", "python diff", "\{.diff}")
@@ -250,8 +224,6 @@ test "a title, a longer word or a label that isn't shown as one is ordinary" wit
     -->
     """)
 }
-
-const already_printed = "this lesson already has printed checkpoints, so run the original"
 
 test "a printed lesson is refused, since its checkpoints may be out of date" with scenarios {
   with_files(adds_a, "", () => {
@@ -406,106 +378,6 @@ test "each hint names its file, and a checkpoint has every file named so far" wi
   with_files(lesson, "", () => { expect run_command("lesson.md") == CommandResult { stdout } })
 }
 
-const game = """
-  ## Jump
-
-  ```diff js file=game.js
-   start();
-  +jump();
-  ```
-
-  ## Sound
-
-  ```diff js file=menu.js
-  +menu();
-  ```
-
-  ```diff js file=sound.js
-   jump();
-  +beep();
-  ```
-
-  ```diff js file=game.js
-   jump();
-  +land();
-  ```
-
-  ## Score
-
-  ```diff js
-   start();
-  +score();
-  ```
-
-  """
-
-const printed_game = """
-  ## Jump
-
-  ```diff js file=game.js
-   start();
-  +jump();
-  ```
-
-  > **Where:** In `game.js`: Add 1 new line at the very end, below line 1 (`start();`).
-
-  **Checkpoint 1.** Your whole program should now look like this:
-
-  `game.js`:
-
-  ```js
-  start();
-  jump();
-  ```
-
-  Leave the other starter files as they are.
-
-  ## Sound
-
-  ```diff js file=menu.js
-  +menu();
-  ```
-
-  > **Where:** In `menu.js`: Add 1 new line to your empty file.
-
-  ```diff js file=sound.js
-   jump();
-  +beep();
-  ```
-
-  > **Mismatch:** In `sound.js`: This snippet shows existing code, but the program is empty. Is the starter file missing?
-
-  ```diff js file=game.js
-   jump();
-  +land();
-  ```
-
-  > **Unverified:** an earlier snippet has a mismatch, so this one wasn't checked.
-
-  ## Score
-
-  > **Unverified:** an earlier step has a mismatch, so this one wasn't checked.
-
-  ```diff js
-   start();
-  +score();
-  ```
-
-  """
-
-const game_mismatch = "addup: lesson.md:14: mismatch in \"Sound\"\n"
-  + "In `sound.js`: This snippet shows existing code, but the program is empty. "
-  + "Is the starter file missing?\n1 later step is unverified.\n"
-
-fn with_folder(lesson: Str, scene: fn()) {
-  with_files(lesson, "", () => {
-    write_file("start/game.js", "start();\n")
-    write_file("start/art/cat.txt", "=^.^=\n")
-    write_file("start/.notes", "private\n")
-    scene()
-  })
-}
-
 test "a mismatch in one file leaves every file unverified" with scenarios {
   with_folder(game, () => {
     expect run_command("lesson.md --starter start")
@@ -531,8 +403,6 @@ test "a name that clashes with a starter's file is refused" with scenarios {
   })
 }
 
-const picture: [u8] = [0x89, 'P', 'N', 'G', '\r', '\n', 0, 0xff]
-
 test "only the starter's files that snippets name have to be text" with scenarios {
   with_folder(game, () => {
     write_file("start/art/cat.png", picture)
@@ -541,10 +411,6 @@ test "only the starter's files that snippets name have to be text" with scenario
     write_file("start/menu.js", picture)
     expect run_command("lesson.md -s start") == refused("start/menu.js: it isn't UTF-8 text")
   })
-}
-
-fn make_link(target: Path, at: Path) {
-  main_host().run_function(() => file_details.make_symlink(target, at) catch e { panic("{e}") })
 }
 
 test "a link in the starter is refused, unless it's hidden" with scenarios {
@@ -621,33 +487,6 @@ test "--file takes just a file that has been named by that step" with scenarios 
       == refused("plain.md: this lesson names no files, so --file can't be used")
   })
 }
-
-type Files = Map<Text, List<u8>>
-
-fn files_of(files: [(Str, [u8])]) -> Files {
-  var all = Files()
-  for (name, bytes) in files { all[name] = bytes }
-  all
-}
-
-// Runs a command, which mustn't change any file that's there, and returns the files that it added.
-fn run_saving(command: Str) -> (CommandResult, Files) {
-  before = all_files()
-  outcome = run_command(command)
-  (outcome, added_since(before))
-}
-
-fn all_files() -> Files { main_host().edit_disk(disk => disk.files) }
-
-fn added_since(before: Files) -> Files {
-  var added = all_files()
-  for name, bytes in before { expect added.swap_remove(name) == bytes }
-  added
-}
-
-fn is_folder(path: Str) -> Bool { main_host().edit_disk(disk => disk.is_folder(path)) }
-
-const already_exists = "it already exists, and old checkpoints would pass for new"
 
 test "each verified step is saved, and can be the next lesson's starter" with scenarios {
   next = """
@@ -1178,11 +1017,6 @@ test "--pupil is refused with --checkpoint, or for a flaw in a teacher's section
   })
 }
 
-const printed_a = "{adds_a}> **Where:** Add 1 new line to your empty file.\n\n"
-  + "**Checkpoint 1.** Your whole program should now look like this:\n\n```\na\n```\n\n"
-
-const answers_b = "## Teacher: answer\n\n```diff\n a\n+b\n```\n\n"
-
 test "a teacher's step has no hint, checkpoint or folder in the pupil's copy" with scenarios {
   ending = each("", "# Well done\n")
   with_files(adds_a + answers_b + ending, "", () => {
@@ -1190,9 +1024,6 @@ test "a teacher's step has no hint, checkpoint or folder in the pupil's copy" wi
       == (CommandResult { stdout: printed_a + ending }, files_of([("out/1/program.txt", "a\n")]))
   })
 }
-
-const unseen_change = "--pupil would leave out this snippet, but a later step builds on its "
-  + "changes: move it out of the teacher's section, or label it `text`"
 
 test "--pupil is refused if a pupil's step builds on a teacher's change" with scenarios {
   // The pupil's snippet may need the change, not mention it, or have a mismatch.
@@ -1606,27 +1437,6 @@ test "a pupil's checkpoints and folders name just the files of the pupil's snipp
     expect (outcome.exit_code, labels.join("\n"), added) == (0, shown.join("\n"), saved)
   })
 }
-
-const cat_lesson = """
-  # Cats
-
-  ![A cat][Cat]
-
-  ```diff
-  +a
-  ```
-
-  ## Teacher: timing
-
-  See the [plan].
-
-  [plan]: plan.html
-  [cat]: cat.png
-
-  """
-
-const lost_link = "--pupil would leave out this definition, but the pupil's text uses its label: "
-  + "move it out of the teacher's section"
 
 test "--pupil is refused if it would cut the definition of a pupil's picture" with scenarios {
   with_files(cat_lesson, "", () => {
