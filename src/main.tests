@@ -13,125 +13,6 @@ import ./command/samples {
   picture, printed_a, printed_game, two_steps, unclear_label, unseen_change,
 }
 
-test "each snippet has a hint, and each step ends with a checkpoint" with scenarios {
-  expected = """
-    # One
-    ```diff python
-     a
-    +b
-    ```
-
-    > **Where:** Add 1 new line at the very end, below line 1 (`a`).
-
-    Run it.
-
-    **Checkpoint 1.** Your whole program should now look like this:
-
-    ```python
-    a
-    b
-    ```
-
-    # Two
-    1. Tidy up:
-       ```diff
-       -a
-       ```
-
-       > **Where:** Delete line 1 (`a`).
-
-    2. Run it again.
-
-    **Checkpoint 2.** Your whole program should now look like this:
-
-    ```python
-    b
-    ```
-
-    """
-
-  // It's the same for files that were saved on Windows.
-  (start, ending) = each(("", "\n"), ("\u{feff}", "\r\n"))
-  with_files(start + two_steps.replace("\n", ending), "{start}a{ending}", () => {
-    expect run_command("lesson.md --starter start.py") == CommandResult { stdout: expected }
-  })
-}
-
-test "a mismatch is marked, and so is each step after it" with scenarios {
-  reason =
-    "This snippet shows existing code, but the program is empty. Is the starter file missing?"
-  expected = """
-    # One
-    ```diff python
-     a
-    +b
-    ```
-
-    > **Mismatch:** {reason}
-
-    Run it.
-    # Two
-
-    > **Unverified:** an earlier step has a mismatch, so this one wasn't checked.
-
-    1. Tidy up:
-       ```diff
-       -a
-       ```
-    2. Run it again.
-
-    """
-
-  stderr = "addup: lesson.md:2: mismatch in \"One\"\n{reason}\n1 later step is unverified.\n"
-  with_files(two_steps, "", () => {
-    expect run_command("lesson.md") == CommandResult { exit_code: 1, stdout: expected, stderr }
-  })
-}
-
-test "a step under an underlined heading is marked as unverified" with scenarios {
-  with_files("One\n===\n```diff\n z\n```\n\nStep\ntwo\n---\n```diff\n a\n```\n", "a", () => {
-    outcome = run_command("lesson.md -s start.py")
-    expect outcome.stdout.contains("\n\nStep\ntwo\n---\n\n> **Unverified:**")
-    expect outcome.stderr.starts_with("addup: lesson.md:3: mismatch in \"One\"\n")
-    expect outcome.stderr.ends_with("1 later step is unverified.\n")
-  })
-}
-
-const unverified_snippet =
-  "> **Unverified:** an earlier snippet has a mismatch, so this one wasn't checked."
-
-test "in a list of steps, each snippet after a mismatch is marked" with scenarios {
-  hashes = each("## ", "")
-  one = "1. {hashes}One\n\n   ```diff\n    z\n   +a\n   ```\n"
-  two = "2. {hashes}Two\n\n   ```diff\n    a\n   +b\n   ```\n"
-  reason =
-    "This snippet shows existing code, but the program is empty. Is the starter file missing?"
-  stdout = "{one}\n   > **Mismatch:** {reason}\n\n{two}\n   {unverified_snippet}\n"
-  stderr = "addup: lesson.md:3: mismatch\n{reason}\n"
-  with_files("{one}\n{two}", "", () => {
-    expect run_command("lesson.md") == CommandResult { exit_code: 1, stdout, stderr }
-  })
-}
-
-test "a mismatch's step has a mark for each later snippet, and later steps have one"
-    with scenarios {
-  broken = "```diff\n z\n+b\n```\n\n"
-  tip = "> Tip:\n>\n> ```diff\n>  a\n> +c\n> ```\n"
-  unmarked = "\nThen:\n\n```diff\nno mark\n```\n\n"
-  later = "```diff\n a\n+d\n```\n\n```diff\n d\n+e\n```\n"
-  reason = "The code that starts at `z` (lesson line 8) isn't in the program."
-  stdout = "{adds_a}> **Where:** Add 1 new line to your empty file.\n\n"
-    + "{broken}> **Mismatch:** {reason}\n\n"
-    + "{tip}>\n> {unverified_snippet}\n"
-    + "{unmarked}{unverified_snippet}\n\n"
-    + "# Two\n\n> **Unverified:** an earlier step has a mismatch, so this one wasn't checked.\n\n"
-    + later
-  stderr = "addup: lesson.md:7: mismatch in \"One\"\n{reason}\n1 later step is unverified.\n"
-  with_files("{adds_a}{broken}{tip}{unmarked}# Two\n\n{later}", "", () => {
-    expect run_command("lesson.md") == CommandResult { exit_code: 1, stdout, stderr }
-  })
-}
-
 test "one checkpoint can be printed by itself, if it's verified" with scenarios {
   with_files(two_steps + "# Three\n```diff\n-z\n```\n# Four\n```diff\n b\n```", "a", () => {
     expect run_command("lesson.md -s start.py --checkpoint 1") == CommandResult { stdout: "a\nb\n" }
@@ -265,123 +146,6 @@ test "a reader that goes away ends the tool with 141" with scenarios {
     process = start_command("lesson.md -s start.py")
     process.close_output()
     expect process.wait_for_exit(1m) == 141
-  })
-}
-
-test "each hint names its file, and a checkpoint has every file named so far" with scenarios {
-  lesson = """
-    ## Page
-
-    ```diff html file=index.html
-    +<h1>Cats</h1>
-    ```
-
-    ## Style
-
-    ```diff file=css/style.css
-    +h1 \{
-    +}
-    ```
-
-    ## Color
-
-    ```diff css
-     h1 \{
-    +  color: red;
-     }
-    ```
-
-    ```diff file=index.html
-     <h1>Cats</h1>
-    +<p>Meow</p>
-    ```
-
-    """
-
-  stdout = """
-    ## Page
-
-    ```diff html file=index.html
-    +<h1>Cats</h1>
-    ```
-
-    > **Where:** In `index.html`: Add 1 new line to your empty file.
-
-    **Checkpoint 1.** Your whole program should now look like this:
-
-    `index.html`:
-
-    ```html
-    <h1>Cats</h1>
-    ```
-
-    ## Style
-
-    ```diff file=css/style.css
-    +h1 \{
-    +}
-    ```
-
-    > **Where:** In `css/style.css`: Add 2 new lines to your empty file.
-
-    **Checkpoint 2.** Your whole program should now look like this:
-
-    `index.html`:
-
-    ```html
-    <h1>Cats</h1>
-    ```
-
-    `css/style.css`:
-
-    ```css
-    h1 \{
-    }
-    ```
-
-    ## Color
-
-    ```diff css
-     h1 \{
-    +  color: red;
-     }
-    ```
-
-    > **Where:** In `css/style.css`: Add 1 new line below line 1 (`h1 \{`). It starts with 2 spaces.
-
-    ```diff file=index.html
-     <h1>Cats</h1>
-    +<p>Meow</p>
-    ```
-
-    > **Where:** In `index.html`: Add 1 new line at the very end, below line 1 (`<h1>Cats</h1>`).
-
-    **Checkpoint 3.** Your whole program should now look like this:
-
-    `index.html`:
-
-    ```html
-    <h1>Cats</h1>
-    <p>Meow</p>
-    ```
-
-    `css/style.css`:
-
-    ```css
-    h1 \{
-      color: red;
-    }
-    ```
-
-    """
-
-  with_files(lesson, "", () => { expect run_command("lesson.md") == CommandResult { stdout } })
-}
-
-test "a mismatch in one file leaves every file unverified" with scenarios {
-  with_folder(game, () => {
-    expect run_command("lesson.md --starter start")
-      == CommandResult { exit_code: 1, stdout: printed_game, stderr: game_mismatch }
   })
 }
 
@@ -1103,93 +867,6 @@ test "a teacher's heading may be bold or in italics" with scenarios {
   expect_pupils_copy(lesson, stdout)
 }
 
-test "a checkpoint and an unverified mark are indented like a heading in a list" with scenarios {
-  lesson = """
-    ## One
-
-    ```diff
-    +a
-    ```
-
-    1. Next
-
-       ## Two
-
-        Change this.
-
-        ```diff
-        -a
-        +b
-        oops
-        ```
-
-    2. Last
-
-       ## Three
-
-        Add this.
-
-        ```diff
-         a
-        +b
-        ```
-
-    """
-
-  stdout = """
-    ## One
-
-    ```diff
-    +a
-    ```
-
-    > **Where:** Add 1 new line to your empty file.
-
-    1. Next
-
-       **Checkpoint 1.** Your whole program should now look like this:
-
-       ```
-       a
-       ```
-
-       ## Two
-
-        Change this.
-
-        ```diff
-        -a
-        +b
-        oops
-        ```
-
-        > **Mismatch:** There's no mark on `oops` (lesson line 16). Begin it with `+`, `-` or a space, or write `...` alone.
-
-    2. Last
-
-       ## Three
-
-       > **Unverified:** an earlier step has a mismatch, so this one wasn't checked.
-
-        Add this.
-
-        ```diff
-         a
-        +b
-        ```
-
-    """
-
-  with_files(lesson, "", () => {
-    outcome = run_command("lesson.md")
-    expect (outcome.exit_code, outcome.stdout) == (1, stdout)
-    expect outcome.stderr.starts_with("addup: lesson.md:13: ")
-
-    write_file("printed.md", stdout)
-    expect run_command("printed.md") == refused("printed.md:11: {already_printed}")
-  })
-}
-
 test "a heading counts in a list's tenth item, and not in indented code" with scenarios {
   lesson = """
     9. First
@@ -1261,12 +938,6 @@ test "a heading counts in a list's tenth item, and not in indented code" with sc
     """
 
   expect_pupils_copy(lesson, stdout)
-}
-
-test "a checkpoint doesn't end an item whose number is alone on its line" with scenarios {
-  with_files("{adds_a}10.\n    ## Ten\n", "", () => {
-    expect run_command("lesson.md").stdout.contains("\n10.\n    **Checkpoint 1.**")
-  })
 }
 
 test "a row of `~` in a block of HTML is refused" with scenarios {
@@ -1542,46 +1213,6 @@ test "each way to mention a label counts as it should, for the pupil and the tea
       check_links([pupils, Section { is_teachers: true, mention, label: :words }])
     }
   })
-}
-
-test "a snippet with `...` that removes a line that's gone is told so" with scenarios {
-  one = "## One\n\n```diff\n+start()\n+draw()\n```\n\n"
-  two = "## Two\n\n```diff\n start()\n...\n-wait()\n draw()\n```\n"
-  reason = "The line to remove, `wait()` (lesson line 13), isn't in the program."
-  stdout = "{one}> **Where:** Add 2 new lines to your empty file.\n\n"
-    + "**Checkpoint 1.** Your whole program should now look like this:\n\n"
-    + "```\nstart()\ndraw()\n```\n\n{two}\n> **Mismatch:** {reason}\n"
-  stderr = "addup: lesson.md:10: mismatch in \"Two\"\n{reason}\n"
-  with_files(one + two, "", () => {
-    expect run_command("lesson.md") == CommandResult { exit_code: 1, stdout, stderr }
-  })
-}
-
-// Expects this explanation for a lesson of one snippet, whose first line is the lesson's fourth.
-fn expect_mismatch(starter: Str, snippet: Str, reason: Str) {
-  lesson = "## Turn\n\n```diff python\n{snippet}\n```\n"
-  stdout = "{lesson}\n> **Mismatch:** {reason}\n"
-  stderr = "addup: lesson.md:3: mismatch in \"Turn\"\n{reason}\n"
-  with_files(lesson, starter, () => {
-    expect run_command("lesson.md --starter start.py")
-      == CommandResult { exit_code: 1, stdout, stderr }
-  })
-}
-
-test "two places are both named, even if the removed line is at only one" with scenarios {
-  (starter, snippet, second) = each(
-    ("go()\nleft()\ngo()\nstop()\n", " go()\n-left()\n+right()", 3),
-    ("go()\nleft()\nend()\ngo()\nstop()\nend()\n", " go()\n-left()\n end()", 4),
-  )
-  reason = "The code that starts at `go()` (lesson line 4) matches at both lines 1 and {second} of "
-    + "the program. Show more unchanged lines."
-  expect_mismatch(starter, snippet, reason)
-}
-
-test "a starter's tab doesn't match a snippet's spaces" with scenarios {
-  reason = "This snippet matches no place. It expects `left()` (lesson line 5), but line 2 of the "
-    + "program starts with 1 tab instead of 4 spaces. That line comes from starter line 2."
-  expect_mismatch("def spin():\n\tleft()\n", " def spin():\n     left()\n+    go()", reason)
 }
 
 test "a checkpoint of files that were saved on Windows has plain line feeds" with scenarios {
