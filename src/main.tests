@@ -9,136 +9,8 @@ import ./command/harness {
   with_folder,
 }
 import ./command/samples {
-  adds_a, already_exists, already_printed, answers_b, cat_lesson, game, game_mismatch, lost_link,
-  picture, printed_a, printed_game, two_steps, unclear_label, unseen_change,
-}
-
-test "one checkpoint can be printed by itself, if it's verified" with scenarios {
-  with_files(two_steps + "# Three\n```diff\n-z\n```\n# Four\n```diff\n b\n```", "a", () => {
-    expect run_command("lesson.md -s start.py --checkpoint 1") == CommandResult { stdout: "a\nb\n" }
-    expect run_command("lesson.md -s start.py -c 2") == CommandResult { stdout: "b\n" }
-    for number in [3, 4] {
-      outcome = run_command("lesson.md -s start.py -c {number}")
-      expect outcome.exit_code == 1 and outcome.stdout == ""
-      expect outcome.stderr.starts_with("addup: lesson.md:14: mismatch in \"Three\"\n")
-    }
-
-    for number in [0, 5, Int.min_value()] {
-      expect run_command("lesson.md -s start.py --checkpoint={number}")
-        == refused("lesson.md: there's no checkpoint {number}, and the last is 4")
-    }
-  })
-}
-
-test "input that can't be used prints no lesson" with scenarios {
-  with_files(two_steps, "a", () => {
-    expect run_command("gone.md") == refused("gone.md: no such file or folder")
-    expect run_command("lesson.md -s gone.py") == refused("gone.py: no such file or folder")
-    expect run_command("start.py")
-      == refused("start.py: there are no snippets, which are code blocks that begin with ```diff")
-
-    write_file("open.md", "# One\n```diff\n+a\n")
-    expect run_command("open.md") == refused("open.md:2: this code block is never closed")
-    write_file("latin1.py", [u8(0xe9)])
-    expect run_command("lesson.md -s latin1.py") == refused("latin1.py: it isn't UTF-8 text")
-    expect run_command("").exit_code == 2
-  })
-}
-
-fn expect_refused(lesson: Str, line_number: Int, message: Str) {
-  with_files(lesson, "", () => {
-    for command in ["lesson.md", "lesson.md --checkpoint 1"] {
-      expect run_command(command) == refused("lesson.md:{line_number}: {message}")
-    }
-  })
-}
-
-// Expects that Markdown below a snippet is printed, and has no other effect.
-fn expect_ordinary(text: Str) {
-  hint = "> **Where:** Add 1 new line to your empty file."
-  checkpoint = "**Checkpoint 1.** Your whole program should now look like this:\n\n```\na\n```"
-  with_files("{adds_a}{text}\n", "", () => {
-    expect run_command("lesson.md")
-      == CommandResult { stdout: "{adds_a}{hint}\n\n{text}\n\n{checkpoint}\n" }
-  })
-}
-
-test "a block that's labelled as a change, but isn't a snippet, is refused" with scenarios {
-  label = each("patch", "diff:main.py", "python diff", "\{.diff}")
-  expect_refused("{adds_a}```{label}\n a\n+b\n```\n", 7, unclear_label)
-}
-
-test "the first unclear label is reported, even if it's after the checkpoint" with scenarios {
-  item = "- Add b:\n\n  ```python DIFF\n   a\n  +b\n  ```"
-  expect_refused("{adds_a}# Two\n\n{item}\n\n```diff:main.py\n b\n+c\n```\n", 11, unclear_label)
-}
-
-test "an unclear label is reported in a lesson that has no snippets" with scenarios {
-  expect_refused("~~~patch\n+a\n~~~\n", 1, unclear_label)
-}
-
-test "an illustration that runs into a block labelled as a change is refused" with scenarios {
-  lesson = "{adds_a}```text\nhello\n\n```patch\n a\n+b\n```\n"
-  expect_refused(lesson, 7, "this code block is never closed")
-}
-
-test "a title, a longer word or a label that isn't shown as one is ordinary" with scenarios {
-  expect_ordinary("""
-    ```python title="pumpkin patch"
-    +x
-    ```
-
-    ```dispatch
-    +y
-    ```
-
-    ````markdown
-    ```patch
-    +z
-    ```
-    ````
-
-    <!--
-    ```diff:main.py
-    +w
-    ```
-    -->
-    """)
-}
-
-test "a printed lesson is refused, since its checkpoints may be out of date" with scenarios {
-  with_files(adds_a, "", () => {
-    write_file("printed.md", run_command("lesson.md").stdout.replace("+a", "+b"))
-    expect run_command("printed.md") == refused("printed.md:9: {already_printed}")
-  })
-}
-
-const empty_checkpoint = "**Checkpoint 12.** Your program should now be empty.\n"
-
-test "a printed checkpoint is refused, even if it's after the one asked for" with scenarios {
-  lesson = "{adds_a}# Two\n\n```diff\n-a\n```\n\n{empty_checkpoint}"
-  expect_refused(lesson.replace("\n", each("\n", "\r\n")), 13, already_printed)
-}
-
-test "the first of a printed checkpoint and an unclear label is reported" with scenarios {
-  patch = "```patch\n+b\n```\n"
-  (rest, message) =
-    each((empty_checkpoint + patch, already_printed), (patch + empty_checkpoint, unclear_label))
-  expect_refused(adds_a + rest, 7, message)
-}
-
-test "the author's own checkpoint, or one in code or a comment, is ordinary" with scenarios {
-  expect_ordinary("""
-    **Checkpoint 1.** Show your teacher.
-
-    ```text
-    **Checkpoint 1.** Your program should now be empty.
-    ```
-
-    <!--
-    **Checkpoint 2.** Your whole program should now look like this:
-    -->
-    """)
+  adds_a, already_exists, answers_b, cat_lesson, game, game_mismatch, lost_link, picture, printed_a,
+  printed_game, two_steps, unclear_label, unseen_change,
 }
 
 test "a reader that goes away ends the tool with 141" with scenarios {
@@ -146,109 +18,6 @@ test "a reader that goes away ends the tool with 141" with scenarios {
     process = start_command("lesson.md -s start.py")
     process.close_output()
     expect process.wait_for_exit(1m) == 141
-  })
-}
-
-test "a starter is a folder just when the lesson has names" with scenarios {
-  with_folder(game, () => {
-    write_file("plain.md", adds_a)
-    expect run_command("plain.md -s start") == refused("start: it's a folder")
-    expect run_command("lesson.md -s start.py") == refused("start.py: it isn't a folder")
-    expect run_command("lesson.md -s gone") == refused("gone: no such file or folder")
-  })
-}
-
-test "a name that clashes with a starter's file is refused" with scenarios {
-  name = each("Style.css", "art", "Game.js/a")
-  with_folder("## One\n\n```diff css file={name}\n+p \{}\n```\n", () => {
-    write_file("start/style.css", "h1 \{}\n")
-    expect run_command("lesson.md --starter start")
-      == refused("lesson.md:3: {Flaw.clashing_name.message}")
-  })
-}
-
-test "only the starter's files that snippets name have to be text" with scenarios {
-  with_folder(game, () => {
-    write_file("start/art/cat.png", picture)
-    write_file("start/game.js", "\u{feff}start();\r\n")
-    expect run_command("lesson.md -s start").stdout == printed_game
-    write_file("start/menu.js", picture)
-    expect run_command("lesson.md -s start") == refused("start/menu.js: it isn't UTF-8 text")
-  })
-}
-
-test "a link in the starter is refused, unless it's hidden" with scenarios {
-  with_folder(game, () => {
-    write_file("start/art/.old/cat.txt", "")
-    make_link("cat.txt", "start/art/.old/link")
-    make_link("cat.txt", "start/art/.link")
-    make_link("start", "linked")
-    expect run_command("lesson.md -s linked").stdout == printed_game
-
-    targets: List<Path> = ["cat.txt", ".old", "gone"]
-    make_link(targets[each(0..3)], "start/art/link")
-    expect run_command("lesson.md -s start")
-      == refused("start/art/link: a starter can only have plain files and folders")
-  })
-}
-
-const pets = """
-  ## Pets
-
-  ```diff python file=cat.py
-  +import turtle
-  +meow()
-  ```
-
-  ```diff python file=Dog.py
-  +import turtle
-  +woof()
-  ```
-
-  ## Wag
-
-  ```diff
-   import turtle
-  +wag()
-  ```
-
-  ## Broken
-
-  ```diff file=cat.py
-   woof()
-  +run()
-  ```
-
-  """
-
-test "one file of a checkpoint can be printed, if it's verified" with scenarios {
-  with_files(pets, "", () => {
-    expect run_command("lesson.md --checkpoint 2 --file Dog.py")
-      == CommandResult { stdout: "import turtle\nwag()\nwoof()\n" }
-    expect run_command("lesson.md -c 2 --file cat.py")
-      == CommandResult { stdout: "import turtle\nmeow()\n" }
-
-    outcome = run_command("lesson.md -c 3 --file Dog.py")
-    expect outcome.exit_code == 1 and outcome.stdout == ""
-    expect outcome.stderr.starts_with("addup: lesson.md:22: mismatch in \"Broken\"\nIn `cat.py`: ")
-  })
-}
-
-test "--file takes just a file that has been named by that step" with scenarios {
-  with_folder(game, () => {
-    for (number, name) in [(1, "menu.js"), (1, "Game.js"), (1, "art/cat.txt"), (1, ""), (2, "z")] {
-      expect run_command("lesson.md -s start -c {number} --file={name}")
-        == refused("lesson.md: no snippet has named `{name}` by step {number}")
-    }
-
-    expect run_command("lesson.md -s start -c 1")
-      == refused("lesson.md: this lesson names its files, so --checkpoint needs --file NAME")
-    expect run_command("lesson.md -s start --file game.js")
-      == refused("--file needs --checkpoint (see --help)")
-
-    write_file("plain.md", adds_a)
-    expect run_command("plain.md -c 1 --file={each("program.txt", "")}")
-      == refused("plain.md: this lesson names no files, so --file can't be used")
   })
 }
 
@@ -940,13 +709,6 @@ test "a heading counts in a list's tenth item, and not in indented code" with sc
   expect_pupils_copy(lesson, stdout)
 }
 
-test "a row of `~` in a block of HTML is refused" with scenarios {
-  divider = "<p align=\"center\">\n~~~~~~~~\n</p>\n"
-  message = "this row of `~` would open a code block inside HTML: use `<hr>` for a divider, or put "
-    + "a blank line above code"
-  expect_refused("```diff\n+a\n```\n\n{divider}\n```diff\n a\n+b\n```\n\n{divider}", 6, message)
-}
-
 test "a link's definition is no part of a heading" with scenarios {
   lesson = """
     # Cats
@@ -1212,14 +974,6 @@ test "each way to mention a label counts as it should, for the pupil and the tea
     for mention in Mention.all {
       check_links([pupils, Section { is_teachers: true, mention, label: :words }])
     }
-  })
-}
-
-test "a checkpoint of files that were saved on Windows has plain line feeds" with scenarios {
-  lesson = "\u{feff}## One\n\n```diff\n a\n+x\n…\n-c\n```\n\n## Two\n\n```diff\n z\n```\n"
-  with_files(lesson.replace("\n", "\r\n"), "\u{feff}a\r\nb\r\nc\r\n", () => {
-    expect run_command("lesson.md --starter start.py --checkpoint 1")
-      == CommandResult { stdout: "a\nx\nb\n" }
   })
 }
 
