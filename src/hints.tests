@@ -1,6 +1,6 @@
 import ./helpers { parts_of, program_of }
 import ./names { unnamed }
-import ./pupil
+import ./simulated_pupil
 
 fn hint(program: Str, snippet: Str) -> Text {
   change = applying.apply(program_of(program), parts_of(snippet))
@@ -45,7 +45,7 @@ test "every word of a hint is true, however a program's lines are marked" {
     for shown in snippets {
       var program = lines_without(shown, '+')
       words = hint(program.map(line => "{line}\n").join(""), shown.join("\n"))
-      pupil.obey(edit program, "> **Where:** {words}", shown)
+      simulated_pupil.obey(edit program, "> **Where:** {words}", shown)
       expect program == lines_without(shown, '-')
     }
   }

@@ -8,7 +8,7 @@ import ./helpers { program_of, refused_line, starter_of }
 import ./names { unnamed }
 import ./parsing
 import ./printing
-import ./pupil { obey }
+import ./simulated_pupil { obey }
 import ./snippets { Program }
 import ./teachers
 
