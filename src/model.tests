@@ -91,8 +91,6 @@ fn Place.wrap(self, note: Str) -> Text {
   note.lines().map(line => if line.is_empty() { "\n" } else { "{@margin}{line}\n" }).join("")
 }
 
-const unverified_mark = "\n> **Unverified:**\n\n"
-
 data Draft {
   start: u8,
   moves: List<Move>,
@@ -103,7 +101,7 @@ data Draft {
   fence: Fence,
 }
 
-fn write_snippet(program: [Text], draft: Draft) -> List<Text> {
+fn drafted_lines(program: [Text], draft: Draft) -> List<Text> {
   var shown = List<Text>(), at = Int(draft.start) % (program.size + 1)
   for move in draft.moves.first_items(6) {
     match move {
@@ -171,17 +169,80 @@ fn model_apply(program: [Text], shown: [Text]) -> List<Text>? {
   only
 }
 
-// A lesson, and what should be printed for it, with the hints and explanations left out.
-data Example { lesson: Text = "", expected: Text = "", applied: List<List<Text>> = [] }
+fn joined(lines: [Text]) -> Text { lines.map(line => "{line}\n").join("") }
+
+// A snippet that applies, with its file before and after.
+data Applied { before: List<Text>, shown: List<Text>, after: List<Text> }
+
+// Whether there's no mismatch so far, or one in this step, or one in an earlier step.
+type Progress = verified | stopped | unverified
+
+// A lesson as it's being written, and what should be printed for it, with each note cut down to its
+// label. Most long lessons would soon have a mismatch, so a careful author empties each snippet
+// that has one.
+data Example {
+  is_careful: Bool,
+  is_printing: Bool = true,  // This is false in a section that the pupil's copy cuts.
+  progress: Progress = :verified,
+  lesson: Text = "",
+  expected: Text = "",
+  applied: List<Applied> = [],  // There's one for each printed hint.
+}
+
+fn Example.is_verified(self) -> Bool { @progress is :verified }
 
 fn Example.write(edit self, text: Str) {
   @lesson.add(text)
-  @expected.add(text)
+  @expect_text(text)
 }
 
-fn Example.expect_note(edit self, label: Str, container: Container) {
-  blank = container.margin.trim_end()
-  @expected.add("{blank}\n{container.margin}> **{label}:**\n{blank}\n")
+fn Example.expect_text(edit self, text: Str) {
+  if @is_printing { @expected.add(text) }
+}
+
+fn Example.expect_note(edit self, label: Str, margin: Str) {
+  blank = margin.trim_end()
+  @expect_text("{blank}\n{margin}> **{label}:**\n{blank}\n")
+}
+
+// Begins a step below the heading that was just written.
+fn Example.begin_step(edit self, place: Place) {
+  if @is_verified() { return }
+  @progress = :unverified
+  @expect_note("Unverified", place.margin)
+}
+
+// Writes a snippet for a file, applies it if it can, and expects its note. `words` end its opening
+// line.
+fn Example.write_snippet(edit self, edit file: List<Text>, draft: Draft, words: Str = "") {
+  var shown = drafted_lines(file, draft)
+  if @is_careful and model_apply(file, shown) is none { shown = [] }
+
+  Draft { container, fence, .. } = draft
+  @write(container.wrap("{fence.opening}{words}\n{joined(shown)}{fence.closing}"))
+  match @progress {
+    :verified => if model_apply(file, shown) is some(after) {
+      if @is_printing { @applied.push(Applied { before: file, shown, after }) }
+      file = after
+      @expect_note("Where", container.margin)
+    } else {
+      @progress = :stopped
+      @expect_note("Mismatch", container.margin)
+    }
+    :stopped => @expect_note("Unverified", container.margin)
+    :unverified => {}
+  }
+
+  @write("{container.margin}Try it.\n\n")
+}
+
+// Has the simulated pupil follow the hints of a lesson that has one file, from its starter on.
+fn Example.check_hints(self, starter: [Text], hints: [Text]) {
+  var program = copy starter
+  for index, snippet in @applied {
+    obey(edit program, hints[index], snippet.shown)
+    expect program == snippet.after
+  }
 }
 
 fn model_checkpoint(number: Int, program: [Text]) -> Text {
@@ -191,56 +252,37 @@ fn model_checkpoint(number: Int, program: [Text]) -> Text {
 
   fence = if program.has(Code.comment.text) { "````" } else { "```" }
   "**Checkpoint {number}.** Your whole program should now look like this:\n\n"
-    + "{fence}\n{program.join("\n")}\n{fence}\n"
+    + "{fence}\n{joined(program)}{fence}\n"
 }
 
-// Most long lessons would soon have a mismatch, so a careful author empties each snippet that has
-// one.
 fn write_lesson(starter: [Text], drafts: [Draft], is_careful: Bool) -> Example {
-  var example = Example {}, program = copy starter, is_verified = true, step = 0
-  var mismatch_step: Int? = none
+  var example = Example { is_careful }, program = copy starter, step = 0
   for index, draft in drafts {
     if index == 0 or draft.begins_step {
       example.write(draft.place.above)
-      if is_verified and step > 0 {
-        example.expected.add("{draft.place.wrap(model_checkpoint(step, program))}\n")
+      if example.is_verified() and step > 0 {
+        example.expect_text("{draft.place.wrap(model_checkpoint(step, program))}\n")
       }
 
       step += 1
       example.write("{draft.place.indent}# Step {step}\n")
-      if not is_verified { example.expected.add(draft.place.wrap(unverified_mark)) }
+      example.begin_step(draft.place)
     }
 
     for (aside, container) in draft.asides.first_items(3) {
       example.write("{container.wrap(aside.text.replace("DECOY", decoy))}\n")
     }
 
-    var shown = write_snippet(program, draft)
-    if is_careful and model_apply(program, shown) is none { shown = [] }
-    code = shown.map(line => "{line}\n").join("")
-    example.write(draft.container.wrap("{draft.fence.opening}\n{code}{draft.fence.closing}"))
-    if is_verified and model_apply(program, shown) is some(next) {
-      program = next
-      example.applied.push(shown)
-      example.expect_note("Where", draft.container)
-    } else if is_verified {
-      is_verified = false
-      mismatch_step = step
-      example.expect_note("Mismatch", draft.container)
-    } else if mismatch_step == step {
-      example.expect_note("Unverified", draft.container)
-    }
-
-    example.write("{draft.container.margin}Try it.\n\n")
+    example.write_snippet(edit program, draft)
   }
 
-  if is_verified and step > 0 { example.expected.add(model_checkpoint(step, program)) }
+  if example.is_verified() and step > 0 { example.expect_text(model_checkpoint(step, program)) }
   example
 }
 
 fn printed(lesson_text: Str, starter: [Text]) -> Text {
   lesson = parsing.parse(lesson_text)
-  program = starter_of(starter.map(line => "{line}\n").join(""))
+  program = starter_of(joined(starter))
   printing.annotate(lesson, following.follow(program, lesson.steps), Set(), :whole)
 }
 
@@ -279,12 +321,7 @@ fn compare_with_model(starter: [Text], drafts: [Draft], is_careful: Bool) {
     expect refused_line(output) is none
   }
 
-  var program = copy starter
-  for index, shown in example.applied {
-    expected = model_apply(program, shown)
-    obey(edit program, hints[index], shown)
-    expect program == expected
-  }
+  example.check_hints(starter, hints)
 }
 
 test "the printed lesson agrees with the model, and its hints lead to the same program" (
@@ -312,8 +349,6 @@ data Project {
   languages: Map<Name, Language> = Map(),
 }
 
-fn joined(lines: [Text]) -> Text { lines.map(line => "{line}\n").join("") }
-
 fn Project.checkpoint(self, number: Int) -> Text {
   var text = "**Checkpoint {number}.** Your whole program should now look like this:\n\n"
   for name, lines in @files {
@@ -338,58 +373,40 @@ fn Project.folder(self) -> Map<Text, Frozen<List<u8>>> {
   Map.of_pairs(texts.map((name, text) => (name, Frozen.of(copy text.bytes))))
 }
 
-// A snippet that applies, with its file as the pupil has it before.
-data Applied { name: Name, before: List<Text>, shown: List<Text> }
-
-// Also returns the project after each verified step, and the snippets that apply.
+// Also returns the project after each verified step, and each snippet's file.
 fn write_named_lesson(
   take project: Project,
   first: Name,
   steps: [List<NamedDraft>],
   is_careful: Bool,
-) -> (Example, List<Project>, List<Applied>) {
+) -> (Example, List<Project>, List<Name>) {
   var name = first
   for named in steps.flat_map(step => step) {
     name = named.name else name
     if named.language is some(language) { _ = project.languages.get_or_insert(name, language) }
   }
 
-  var example = Example {}, verified = List<Project>(), applied = List<Applied>(), fits = true
+  var example = Example { is_careful }, verified = List<Project>(), file_names = List<Name>()
   name = first
   for step, drafts in steps {
     example.write("# Step\n")
-    is_tried = fits
-    if not is_tried { example.expect_note("Unverified", :page) }
+    example.begin_step(:page)
     for index, named in drafts {
       name = named.name else name
+      file_names.push(name)
       word = if named.name is none and step + index > 0 { "" } else { "file={name.text}" }
-      before = copy project.files.get_or_insert(name, project.starter.get(name) else [])
-      var shown = write_snippet(before, named.draft)
-      if is_careful and model_apply(before, shown) is none { shown = [] }
-
-      Draft { container, fence, .. } = named.draft
-      opening = "{fence.opening} {named.language?.name else ""} {word}"
-      example.write(container.wrap("{opening}\n{joined(shown)}{fence.closing}"))
-      if fits and model_apply(before, shown) is some(after) {
-        project.files[name] = after
-        applied.push(Applied { name, before, shown })
-        example.expect_note("Where", container)
-      } else if is_tried {
-        example.expect_note(if fits { "Mismatch" } else { "Unverified" }, container)
-        fits = false
-      }
-
-      example.write("{container.margin}Try it.\n\n")
+      edit file = project.files.get_or_insert(name, project.starter.get(name) else [])
+      example.write_snippet(edit file, named.draft, " {named.language?.name else ""} {word}")
     }
 
-    if fits {
+    if example.is_verified() {
       verified.push(project)
-      example.expected.add(project.checkpoint(step + 1))
+      example.expect_text(project.checkpoint(step + 1))
     }
   }
 
   example.write("# The end\n")
-  (example, verified, applied)
+  (example, verified, file_names)
 }
 
 test "a lesson of several files is printed and saved as in the model" (
@@ -405,30 +422,25 @@ test "a lesson of several files is printed and saved as in the model" (
   }
 
   steps = drafts.map(((last, others)) => others.first_items(3) + [last])
-  (example, verified, applied) = write_named_lesson(start, first, steps, is_careful)
+  (example, verified, file_names) = write_named_lesson(start, first, steps, is_careful)
   lesson = parsing.parse(example.lesson, starter.files.keys())
   outcomes = following.follow(starter, lesson.steps)
   (outline, hints) =
     without_details(printing.annotate(lesson, outcomes, Set.of(starter.files.keys()), :whole))
   expect outline == example.expected
 
+  files = checkpoints.list_files(lesson.steps, :whole)
   for index, project in verified {
     :verified(program, _) = outcomes[index] else panic("a checkpoint was printed")
-    expect checkpoints.folder(
-      index + 1,
-      program,
-      checkpoints.list_files(lesson.steps, :whole),
-      start.folder(),
-      "",
-    ) == project.folder()
+    expect checkpoints.folder(index + 1, program, files, start.folder(), "") == project.folder()
   }
 
-  for index, snippet in applied {
-    opening = "> **Where:** In `{snippet.name.text}`: "
+  for index, snippet in example.applied {
+    opening = "> **Where:** In `{file_names[index].text}`: "
     expect hints[index].starts_with(opening)
     var lines = copy snippet.before
     obey(edit lines, "> **Where:** {hints[index][opening.size..]}", snippet.shown)
-    expect lines == model_apply(snippet.before, snippet.shown)
+    expect lines == snippet.after
   }
 }
 
@@ -467,56 +479,28 @@ fn is_cut(sections: [Section], index: Int) -> Bool {
   false
 }
 
-// Also returns the program after each snippet that the pupil applies, or none if one of the pupil's
-// steps would be tried on code that the pupil doesn't have.
-fn write_pupils_lesson(
-  starter: [Text],
-  sections: [Section],
-  is_careful: Bool,
-) -> (Example, List<List<Text>>?) {
-  var example = Example {}, program = copy starter, fits = true, step = 0
-  var built = List<List<Text>>(), is_refused = false
+// Also returns whether one of the pupil's steps would be tried on code that the pupil doesn't have.
+fn write_pupils_lesson(starter: [Text], sections: [Section], is_careful: Bool) -> (Example, Bool) {
+  var example = Example { is_careful }, program = copy starter, step = 0, is_refused = false
   for index, section in sections {
-    is_printed = not is_cut(sections, index)
-    var part = Example {}
-    part.write("{section.rank.text.replace("TITLE", section.title.text)}\n")
-    if section.draft is not none and not fits {
-      part.expected.add(place_of(sections, index).wrap(unverified_mark))
-    }
+    example.is_printing = not is_cut(sections, index)
+    example.write("{section.rank.text.replace("TITLE", section.title.text)}\n")
+    if section.draft is not none { example.begin_step(place_of(sections, index)) }
+    example.write("{section.aside.text.replace("DECOY", "# Teacher: decoy\n{decoy}")}\n\n")
 
-    part.write("{section.aside.text.replace("DECOY", "# Teacher: decoy\n{decoy}")}\n\n")
-    if section.draft is some(draft) {
-      step += 1
-      if is_printed and fits and program != (built.last() else starter) { is_refused = true }
+    draft = section.draft else continue
+    step += 1
+    is_pupils_code = program == (example.applied.last()?.after else starter)
+    if example.is_printing and example.is_verified() and not is_pupils_code { is_refused = true }
 
-      var shown = write_snippet(program, draft)
-      if is_careful and model_apply(program, shown) is none { shown = [] }
-      part.write(draft.container.wrap(fenced(shown)))
-      if fits and model_apply(program, shown) is some(next) {
-        program = next
-        part.applied.push(shown)
-        part.expect_note("Where", draft.container)
-      } else if fits {
-        fits = false
-        part.expect_note("Mismatch", draft.container)
-      }
-
-      part.write("{draft.container.margin}Try it.\n\n")
-      if fits {
-        part.expected.add(place_of(sections, index + 1).wrap(model_checkpoint(step, program)))
-        if index + 1 < sections.size { part.expected.add("\n") }
-        if is_printed { built.push(program) }
-      }
-    }
-
-    example.lesson.add(part.lesson)
-    if is_printed {
-      example.expected.add(part.expected)
-      example.applied.append(part.applied)
+    example.write_snippet(edit program, draft)
+    if example.is_verified() {
+      example.expect_text(place_of(sections, index + 1).wrap(model_checkpoint(step, program)))
+      if index + 1 < sections.size { example.expect_text("\n") }
     }
   }
 
-  (example, if is_refused { none } else { built })
+  (example, is_refused)
 }
 
 test "the pupil's copy agrees with the model, and its hints alone lead to its checkpoints" (
@@ -525,23 +509,18 @@ test "the pupil's copy agrees with the model, and its hints alone lead to its ch
   is_careful: Bool,
 ) {
   starter: List<Text> = codes.first_items(8).map(code => copy code.text)
-  (example, built) = write_pupils_lesson(starter, sections, is_careful)
+  (example, is_refused) = write_pupils_lesson(starter, sections, is_careful)
   lesson = parsing.parse(example.lesson)
   start = starter_of(joined(starter))
   outcomes = following.follow(start, lesson.steps)
   edition = Edition.pupils(teachers.section_lines(lesson))
   unseen = teachers.unseen_change(start, lesson.steps, outcomes, edition)
-  expect (unseen is none) == (built is not none)
-  programs = built else return
+  expect (unseen is not none) == is_refused
+  if is_refused { return }
 
   (outline, hints) = without_details(printing.annotate(lesson, outcomes, Set(), edition))
   expect outline == example.expected
-
-  var program = copy starter
-  for index, shown in example.applied {
-    obey(edit program, hints[index], shown)
-    expect program == programs[index]
-  }
+  example.check_hints(starter, hints)
 }
 
 test "every short snippet applies to every short program just as in the model" {
@@ -561,7 +540,7 @@ test "every short snippet applies to every short program just as in the model" {
   }
 }
 
-fn fenced(shown: [Text]) -> Text { "```diff\n{shown.map(line => "{line}\n").join("")}```" }
+fn fenced(shown: [Text]) -> Text { "```diff\n{joined(shown)}```" }
 
 fn sequences(items: [Text], max_size: Int) -> List<List<Text>> {
   var all: List<List<Text>> = [[]]
