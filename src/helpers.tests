@@ -3,6 +3,8 @@ import ./parsing
 import ./names { unnamed }
 import ./snippets { Line, Part, Program }
 
+pub fn joined(lines: [Text]) -> Text { lines.map(line => "{line}\n").join("") }
+
 pub fn program_of(text: Str) -> List<Line> { snippets.starter_lines(text) }
 
 // The starter for a lesson with no names.

@@ -1,4 +1,4 @@
-import ./helpers { parts_of, program_of }
+import ./helpers { joined, parts_of, program_of }
 import ./names { unnamed }
 import ./simulated_pupil
 
@@ -44,7 +44,7 @@ test "every word of a hint is true, however a program's lines are marked" {
     snippets = snippets.flat_map(shown => [" ", "+", "-"].map(mark => shown + ["{mark}{code}"]))
     for shown in snippets {
       var program = lines_without(shown, '+')
-      words = hint(program.map(line => "{line}\n").join(""), shown.join("\n"))
+      words = hint(joined(program), shown.join("\n"))
       simulated_pupil.obey(edit program, "> **Where:** {words}", shown)
       expect program == lines_without(shown, '-')
     }
