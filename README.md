@@ -1,17 +1,69 @@
 # addup
 
-Checks that a coding lesson adds up. It follows the marked code changes through a Markdown lesson,
-without running anything, and prints the lesson with a hint below each snippet and the pupil's whole
-program after each step. If a snippet doesn't fit, it says why, and marks the rest of that step's
-snippets, and the later steps, as unverified.
+addup checks that a children's coding lesson adds up. A lesson shows a few lines of code at a time,
+so it's easy for its author to change an early step and forget the later ones. addup follows the
+marked changes through a Markdown lesson, without running any code, and prints the lesson again for
+the pupil. Below each change it puts a *hint*, which says where the change goes. After each step it
+puts a *checkpoint*, which is the whole program that the pupil should have by then.
 
-Build it with `stet build -o tmp/addup`, and then:
+## Checking a lesson
 
+Run these commands in this folder. The first builds addup, and the second checks a lesson.
+
+    stet build -o tmp/addup
     tmp/addup examples/flower.md --starter examples/starter.py
+
+The *starter* is the file that the pupil begins with. Without one, the program begins empty. Here is
+the lesson's first step as it's printed. addup wrote the line that begins with **Where**, and
+everything from **Checkpoint 1** on.
+
+````markdown
+## Draw a square
+
+Teach your turtle what a square is.
+
+```diff python
+ pen = turtle.Turtle()
++size = 80
++
++def square():
++    for side in range(4):
++        pen.forward(size)
++        pen.left(90)
++
++square()
+```
+
+> **Where:** Add 8 new lines below line 3 (`pen = turtle.Turtle()`).
+
+Run it. Where does the turtle end up?
+
+**Checkpoint 1.** Your whole program should now look like this:
+
+```python
+import turtle
+
+pen = turtle.Turtle()
+size = 80
+
+def square():
+    for side in range(4):
+        pen.forward(size)
+        pen.left(90)
+
+square()
+
+turtle.done()
+```
+````
+
+You can also print just the program after one step, ready to be saved and run:
+
     tmp/addup examples/flower.md --starter examples/starter.py --checkpoint 2
 
-The second prints only the program after step 2, ready to be saved and run. With no starter file,
-the program begins empty. To see a mismatch, change an early step and forget a later one:
+A change that doesn't fit the program so far is a *mismatch*. addup says why it doesn't fit, and marks
+the rest of that step's changes, and the later steps, as *unverified*. To see one, change an early
+step and forget a later one:
 
     sed 's/^+size = 80/+size = 60/' examples/flower.md > tmp/changed.md
     tmp/addup tmp/changed.md --starter examples/starter.py
@@ -19,13 +71,14 @@ the program begins empty. To see a mismatch, change an early step and forget a l
 > **Mismatch:** This snippet matches no place. It expects `size = 80` (lesson line 28), but line 4
 > of the program is `size = 60`. That line comes from lesson line 11.
 
-It exits with 0 if all is well, 1 for a mismatch, 2 for input or options that it can't use, and 3
-if its output couldn't be written or saved.
+addup exits with 0 if all is well, 1 for a mismatch, 2 if it refuses its input or options, and 3 if
+its output couldn't be written or saved.
 
 ## Writing a lesson
 
-A snippet is a `diff` code block. A step runs from one heading, of any level, to the next, and has
-one or more snippets. Write `diff python` to give the checkpoints a language.
+Write each change as a `diff` code block, which is called a *snippet*. A step runs from one heading,
+of any level, to the next, and has one or more snippets. Write `diff python` to give the checkpoints
+a language.
 
 ```diff python
  size = 80
@@ -60,8 +113,8 @@ A name's parts, joined by `/`, are ASCII letters, digits, `_`, `-` and `.`, and 
 begins with `.`. A name is refused if it clashes with another in the lesson or the starter: that is,
 they differ only in case, or one is the other's folder, ignoring case.
 
-    tmp/addup lesson.md --starter start
-    tmp/addup lesson.md --starter start --checkpoint 2 --file css/style.css
+    tmp/addup examples/cats.md --starter examples/cats-starter
+    tmp/addup examples/cats.md --starter examples/cats-starter --checkpoint 2 --file css/style.css
 
 With names, the starter is a folder, and `--checkpoint` needs `--file`. The folder may hold pictures
 and other files that no snippet names. Whatever begins with `.` is skipped, and anything else that
@@ -81,7 +134,7 @@ be used with `--checkpoint`.
 
 ## A pupil's copy
 
-    tmp/addup lesson.md --pupil
+    tmp/addup examples/countdown.md --pupil
 
 This prints the lesson without the teacher's sections. One begins at a heading whose text begins with
 `Teacher:`, in any case and ignoring every `*` and `_`. It runs up to the next heading of the same or
@@ -108,6 +161,16 @@ These can leak a teacher's notes, with no warning:
 - No teacher's section begins at a heading after a bullet or a `>`, an underlined heading in a list,
   an HTML heading such as `<h2>`, or one with a no-break space before `Teacher:`. Put a blank line
   between an HTML tag and an indented heading.
+- After a comment or a `#` line that's indented four or more spaces too far, right below a paragraph,
+  a later indented heading can be misread. For example, this begins no teacher's section:
+
+  ```markdown
+  - a
+        <!-- x -->
+  lazy
+      # Teacher: x
+  ```
+
 - A section can end early at a `#` line in a block of HTML, such as a comment in `<div><code>`. So
   it can at `---` right below a table, or below a link's definition that takes several lines.
 - `--save` copies all of the starter folder, so keep the lesson and its solutions elsewhere.
@@ -136,89 +199,93 @@ These can skip or misplace a change:
 - The printed lesson isn't input, so edit and run the original. A lesson that already has printed
   checkpoints is refused, since they may be out of date. An old hint is printed unchecked.
 
-## What's proved, and what's tested
+These can make a refusal or a mismatch surprising:
 
-These rules are proved for every lesson and starter. They take the lesson's headings and snippets as
-the command found them, and finding those is only tested. It isn't proved that the command never
-crashes.
+- `--pupil` is refused if a teacher's snippets leave any file changed before a pupil's step, even a
+  file that the pupil never opens.
+- When a mismatch says that some code "matches at both lines", it means the unchanged lines. A removed
+  line between them may be at only one of the two places.
 
-Following the snippets:
+## What's proved, and what's only tested
 
-- A snippet has just the lesson's lines between its fences, less a list's or a quote's margin.
+A rule that's *proved* has been shown by the compiler to hold for every lesson and starter. One that's
+*tested* has only been tried on examples, some written by hand and many generated.
+
+The proofs begin once addup has found a lesson's headings and snippets, and end before anything is
+printed or saved. It isn't proved that addup never crashes.
+
+### Proved
+
+These rules are about following the snippets:
+
+- A snippet has just the lines between its fences, less the margin of any list or quote that it's in.
 - Each of those lines is read as its mark and then exactly its code, white space included. None is
   dropped, and each `...` ends a part. Reading fails exactly when a line has no mark.
 - A snippet applies exactly when it has one place, its unchanged lines match nowhere else, and the
   lines that it removes are there.
 - Applying it makes the marked changes at that place, and leaves every other line and file as it was.
-- Each file of a checkpoint is whole: it's the starter's, after each of its own snippets so far, in
-  order.
-- Every line of a checkpoint's file came in that starter file, or is a `+` line for that file in
-  that step or an earlier one.
-- A mismatch is at the first snippet that doesn't apply, or has a line with no mark.
-- A step is unverified exactly when an earlier one has a mismatch, and then has no checkpoint.
+- Each file of a checkpoint is whole: it's the starter's file, changed by each of its own snippets so
+  far, in order.
+- Every line of such a file came in that starter file, or is a `+` line for that file in that step or
+  an earlier one.
+- A mismatch is at the first snippet that doesn't apply, or that has a line with no mark.
+- A step is unverified exactly when an earlier one has a mismatch, and then it has no checkpoint.
 
-Hints and marks:
+These are about what addup adds to a lesson:
 
 - Each snippet in a printed step is given a hint, a mismatch or an unverified mark, its own or its
   step's. After a mismatch, it's given an unverified mark.
-- A hint is worded from a list of edits. Making them in order gives the next program, and the pupil
-  types just the added lines. Each edit is right about its line number, the line above it, the lines
-  that it deletes and whether it's at the end.
-- Adding the hints, marks and checkpoints loses none of the lines picked for printing, and keeps
-  them in order and as written.
+- The facts behind a hint are right: the line numbers, the line above each change, the lines to
+  delete, and whether a change is at the very end. A pupil who makes those changes in order types just
+  the added lines, and gets the next program.
+- Putting in the hints, marks and checkpoints doesn't lose, change or reorder your own lines.
+- When a part of a snippet matches, but not below the parts before it, addup blames their order
+  exactly if every part is in the file, with its removed lines. The part is then at the line that
+  addup found. Otherwise, the part or line that it finds to be missing is nowhere in the file.
 
-The pupil's copy:
+These are about the pupil's copy:
 
-- The lines picked to be left out are exactly those of the teacher's sections.
-- The check for `--pupil` fails exactly when a pupil's step would start from code other than the
-  pupil's last checkpoint, or the starter if there's none.
-- If that check passes, every line of code in a pupil's checkpoint came in that starter file, or is a
-  `+` line for that file in one of the pupil's steps so far.
-- The list of files for the pupil's checkpoints and folders counts each one from the first of the
-  pupil's steps that has a snippet for it, and has no others.
+- The lines that addup chooses to cut are exactly those of the teacher's sections that were found.
+- addup notices exactly when a pupil's step would start from code other than the pupil's last
+  checkpoint, or the starter if there's none.
+- If there's no such step, every line of code in a pupil's checkpoint came in that starter file, or
+  is a `+` line for that file in one of the pupil's steps so far.
+- A file counts as named from the first of the pupil's steps that has a snippet for it, and no sooner.
 
-Explaining a mismatch, where a part has a place, but not below the parts before it:
+These are about saving:
 
-- The order is found to be at fault exactly when every part is in the file, with its removed lines,
-  and that part is then at the line found for it. A part or a line that's found to be missing is
-  nowhere in the file.
+- A folder is saved only under the number of a verified step, and with `--pupil` only of a pupil's.
+- When addup gathers a checkpoint's files for saving, each one named so far has exactly the
+  checkpoint's lines. The starter's others are unchanged, and there are no more.
 
-Saving:
+### Only tested
 
-- A folder is saved only under the number of a verified step that isn't left out.
-- Given a checkpoint and the list of files named so far, the files gathered for saving are those,
-  each with exactly the checkpoint's lines, and the starter's others, unchanged.
+- **Finding the headings and snippets** is only tested, and so is whether a pupil would see them. The
+  tests generate lessons with illustrations and HTML in nested lists and quotes, but none compares
+  addup with a Markdown renderer.
+- **Telling which headings are the teacher's,** and each heading's level, is only tested. A misread
+  heading can leave the teacher's notes in, so read the pupil's copy before you give it out.
+- **Refusals** are only tested. That covers unclear labels, rows of `~` in HTML, printed checkpoints,
+  bad or clashing names, links' definitions that the pupil would lose, and stopping `--pupil` once
+  addup has noticed that a step builds on a teacher's change.
+- **The printed lesson** is compared with what a second, slow version of the rules expects, for
+  generated lessons of one file, of several files and with teacher's sections. That checks which file
+  a snippet is for, that each hint, mark and checkpoint is in its place, that a checkpoint shows its
+  step's files, that nothing is cut without `--pupil`, and that the teacher's hints and checkpoints
+  are cut with it.
+- **The wording of hints** is tried by a simulated pupil, who follows them and checks each number,
+  quoted line and indentation.
+- **The wording of mismatches** is tried on examples. For generated ones, the tests look up each line
+  of the program that the explanation gives.
+- **Saving** is tested to give every verified, printed step a folder with its own checkpoint and all
+  the files named so far. It's also tried with two runs at once, and with simulated kills, power cuts
+  and disk failures. As addup runs, its limits in package.stet deny any write outside `--save`'s
+  folder.
+- **Reading the files, the options, the exit codes and `--checkpoint`** are tried on examples.
 
-The proofs stop short of what's read, printed and written. These are only tested:
+## Working on addup
 
-- **Finding the steps and snippets in the Markdown,** with their fences and margins, and so whether
-  the pupil sees a snippet. Lessons are generated from known headings, snippets, illustrations and
-  HTML, in nested lists and quotes. Some are compared with a slow model that tries every place. No
-  test compares them with a Markdown renderer.
-- **Refusing an unclear label, a row of `~` in HTML or a printed checkpoint.** Labels and rows are
-  generated, and each lesson that's printed for the model, with its headings in lists or not, is read
-  a second time.
-- **Links' definitions:** recognizing them, and refusing `--pupil` if the pupil needs one that's cut.
-  Lessons are generated from known definitions, near misses and uses of labels.
-- **Names.** Which file a snippet is for, and which names are refused, by examples. Clashes are
-  compared with the rule as written, on every short list of some awkward names.
-- **The words of a hint.** A simulated pupil follows them on the model's lessons, and checks each
-  number, quoted line, indentation and "at the very end".
-- **Printing:** that every line is picked without `--pupil`, that each hint, mark and checkpoint is in
-  its place, and that a printed checkpoint shows its step's files. The same model checks whole
-  lessons, of one file and of several.
-- **The pupil's copy:** each heading's level, whether it's the teacher's, leaving out a teacher's
-  hints and checkpoints, and refusing the lesson when the check fails. The model checks the whole
-  copy of generated lessons, and the simulated pupil follows just that copy's hints. Other generated
-  lessons check which files its checkpoints show and save. A misread heading can leave the teacher's
-  notes in, so read the copy before you give it out.
-- **Saving:** that every verified step that's printed gets a folder, that it holds that step's
-  checkpoint and all the files named so far, and writing it to the disk. These are tried by examples,
-  with two runs at once, and with simulated kills, power cuts and disk failures. The model checks
-  which files are gathered. As the program runs, its limits in package.stet deny any write outside
-  `--save`'s folder.
-- **The words of a mismatch's explanation,** by examples. For generated mismatches, each line of the
-  program that they give is looked up.
-- **What `--checkpoint` prints,** reading the files, the options and exit codes, by examples.
-
-Indexes and arithmetic are checked at run time where they aren't proved.
+Start at `run` in src/main.stet, which shows the order of a run. Each module's own tests are beside
+it. The tests in src/command/ run the whole command, with a file for each subject, and those in
+src/model/ compare it with the slow version of the rules. To check everything, run
+`stet prove --thorough` and then `stet test --thorough --scripts`.
