@@ -1,5 +1,5 @@
 // Lists a checkpoint's files, writes it, and recognizes one that an earlier run wrote.
-import ./editions { Edition }
+import ./editions { Edition, keeps_step }
 import ./folders { Contents }
 import ./lessons { Step }
 import ./names { unnamed }
@@ -16,7 +16,7 @@ pub data File { name: Text, language: Text, first_step: Int }
 // Whether this step isn't left out, and has a snippet for the file.
 spec fn names_file(steps: [Step], edition: Edition, index: Int, name: Text) -> Bool {
   step = steps.get(index) else return false
-  edition.has_step(step) and any snippet in step.snippets { snippet.file == name }
+  keeps_step(edition, step) and any snippet in step.snippets { snippet.file == name }
 }
 
 spec fn is_named_by(files: [File], number: Int, name: Text) -> Bool {

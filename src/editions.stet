@@ -4,10 +4,16 @@ import ./lessons { Step }
 // `cut_lines` has the indexes of the lines in the teacher's sections.
 pub type Edition = whole | pupils(cut_lines: Set<Int>)
 
-spec fn cuts(edition: Edition, at: Int) -> Bool { edition is :pupils(lines) and lines.has(at) }
+pub spec fn keeps_line(edition: Edition, at: Int) -> Bool {
+  not (edition is :pupils(cut_lines) and cut_lines.has(at))
+}
+
+pub spec fn keeps_step(edition: Edition, step: Step) -> Bool {
+  keeps_line(edition, step.heading?.start else 0)
+}
 
 pub fn Edition.has_line(self, at: Int) -> Bool {
-  claim result != cuts(self, at)
+  claim result == keeps_line(self, at)
 
   match self {
     :whole => true
@@ -17,7 +23,7 @@ pub fn Edition.has_line(self, at: Int) -> Bool {
 
 // A step goes with its heading, and takes its hints, marks, checkpoint and folder with it.
 pub fn Edition.has_step(self, step: Step) -> Bool {
-  claim result != cuts(self, step.heading?.start else 0)
+  claim result == keeps_step(self, step)
 
   @has_line(step.start())
 }

@@ -1,6 +1,6 @@
 // Writes the lesson out again, with notes between its lines.
 import ./checkpoints { File }
-import ./editions { Edition }
+import ./editions { Edition, keeps_line, keeps_step }
 import ./explaining
 import ./following { Outcome, has_all_hints }
 import ./hints { Hint }
@@ -113,7 +113,7 @@ spec fn kept_bytes(lines: [Text], start: Int, end: Int, edition: Edition) -> [u8
   if end <= start { return [] }
   last = lines.get(end - 1) else return []
   above = kept_bytes(lines, start, end - 1, edition)
-  if edition.has_line(end - 1) { above + last.bytes + ['\n'] } else { above }
+  if keeps_line(edition, end - 1) { above + last.bytes + ['\n'] } else { above }
 }
 
 // Whether `out` is the kept lines before `end`, in order, with other text only where notes go.
@@ -130,7 +130,7 @@ spec fn is_woven(out: Text, lines: [Text], end: Int, notes: [Note], edition: Edi
 fn weave(lesson: Lesson, notes: [Note], edition: Edition) -> Text {
   // A snippet with no note would look as if it had passed.
   proved require every step in lesson.steps {
-    if edition.has_step(step) { is_fully_noted(step, notes) }
+    if keeps_step(edition, step) { is_fully_noted(step, notes) }
   }
 
   claim is_woven(result, lesson.lines, lesson.lines.size, notes, edition)

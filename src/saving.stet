@@ -2,7 +2,7 @@
 import cli
 import io
 import ./checkpoints
-import ./editions { Edition }
+import ./editions { Edition, keeps_step }
 import ./failures { Failure, Refusal, refusal, unusable }
 import ./folders { Contents }
 import ./following { Outcome }
@@ -55,7 +55,7 @@ pub fn save(plan: Plan, lesson: Lesson, outcomes: [Outcome], edition: Edition) -
       name == "{i + 1}"
         and outcomes[i] is :verified(_, _)
         and lesson.steps.get(i) is some(step)
-        and edition.has_step(step)
+        and keeps_step(edition, step)
     }
   }
 

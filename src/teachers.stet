@@ -1,7 +1,7 @@
 // Finds the teacher's sections, which the pupil's copy leaves out, and checks that the rest adds up
 // without them.
 import ./applying { texts }
-import ./editions { Edition }
+import ./editions { Edition, keeps_step }
 import ./following { Outcome, follow, step_shows }
 import ./lessons { Heading, Lesson, Step }
 import ./links
@@ -92,7 +92,7 @@ spec fn last_shown(
   file: Text,
 ) -> [Text] {
   step = steps.get(count - 1) else return texts(starter.lines(file))
-  if edition.has_step(step) and outcomes.get(count - 1) is some(:verified(program, _)) {
+  if keeps_step(edition, step) and outcomes.get(count - 1) is some(:verified(program, _)) {
     return texts(program.lines(file))
   }
 
@@ -108,7 +108,7 @@ spec fn starts_from_unseen(
   index: Int,
 ) -> Bool {
   step = steps.get(index) else return false
-  edition.has_step(step)
+  keeps_step(edition, step)
     and outcomes.get(index - 1) is some(:verified(before, _))
     and any file: Text {
       texts(before.lines(file)) != last_shown(starter, steps, outcomes, edition, index, file)
@@ -177,7 +177,7 @@ spec fn was_shown(
   text: Text,
 ) -> Bool {
   texts(starter.lines(file)).has(text) or any index in 0..min(count, steps.size) {
-    edition.has_step(steps[index])
+    keeps_step(edition, steps[index])
       and any line: Line { line.text == text and step_shows(steps[index], file, line) }
   }
 }
