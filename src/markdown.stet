@@ -37,7 +37,7 @@ pub type LineKind =
 
 // A line, with its tabs as spaces, taken apart at its margins. In `>   - a` below `> - b`, two
 // containers are kept, `rest` is `- a`, one item is opened, and `content` is `a`.
-data Split { kept: Int, keeps_all: Bool, rest: Str, opened: List<Container>, content: Text }
+data Split { kept: Int, keeps_all: Bool, rest: Str, opened: List<Container>, content: Str }
 
 fn Split.is_blank(self) -> Bool { @rest.is_empty() }
 
@@ -239,6 +239,8 @@ pub fn without_margin(line: Str) -> Text { open_containers(line).1 }
 
 // Replaces each tab with spaces up to the next stop, and trims the end.
 fn with_spaces(written: Str) -> Text {
+  if not written.has('\t') { return written.trim_end() }
+
   var line = ""
   for piece in written.split('\t') {
     line.add(piece)
@@ -266,7 +268,7 @@ fn continued(containers: [Container], line: Str) -> (Int, Int) {
 }
 
 // Returns the containers that begin on a line, and what follows their marks.
-fn open_containers(line: Str) -> (List<Container>, Text) {
+fn open_containers(line: Str) -> (List<Container>, Str) {
   var opened = List<Container>(), at = 0
   loop {
     rest = line[at..]
