@@ -61,9 +61,9 @@ You can also print just the program after one step, ready to be saved and run:
 
     tmp/addup examples/flower.md --starter examples/starter.py --checkpoint 2
 
-A change that doesn't fit the program so far is a *mismatch*. addup says why it doesn't fit, and marks
-the rest of that step's changes, and the later steps, as *unverified*. To see one, change an early
-step and forget a later one:
+A change that doesn't fit the program so far is a *mismatch*. addup says why it doesn't fit, and
+marks the rest of that step's changes, and the later steps, as *unverified*. To see one, change an
+early step and forget a later one:
 
     sed 's/^+size = 80/+size = 60/' examples/flower.md > tmp/changed.md
     tmp/addup tmp/changed.md --starter examples/starter.py
@@ -129,18 +129,18 @@ verified step. Each has the files named so far, and the starter's other files by
 names, the one file is named after the starter, or else `program.txt`.
 
 The folder has to be new, and outside the starter folder. The one above it has to exist. If writing
-fails, the folders that were finished stay, and no numbered folder is left incomplete. `--save` can't
-be used with `--checkpoint`.
+fails, the folders that were finished stay, and no numbered folder is left incomplete. `--save`
+can't be used with `--checkpoint`.
 
 ## A pupil's copy
 
     tmp/addup examples/countdown.md --pupil
 
-This prints the lesson without the teacher's sections. One begins at a heading whose text begins with
-`Teacher:`, in any case and ignoring every `*` and `_`. It runs up to the next heading of the same or
-a higher level, or else to the end. A heading underlined with `=` has level 1, and one underlined
-with `-` has level 2. Only the headings that can begin a step count. Line numbers in messages are
-still the original's.
+This prints the lesson without the teacher's sections. One begins at a heading whose text begins
+with `Teacher:`, in any case and ignoring every `*` and `_`. It runs up to the next heading of the
+same or a higher level, or else to the end. A heading underlined with `=` has level 1, and one
+underlined with `-` has level 2. Only the headings that can begin a step count. Line numbers in
+messages are still the original's.
 
 `--pupil` works with `--starter` and `--save`, but not with `--checkpoint`. A file then counts as
 named only from the first pupil's snippet that's for it. The starter's files are still all saved.
@@ -151,8 +151,8 @@ pupil's copy. If one of the pupil's steps comes after it, and would start from c
 section, or label it `text` to make it an illustration.
 
 `--pupil` is also refused if it would cut a link's definition, such as `[cat]: cat.png`, whose
-`[label]`, in any case, is in the pupil's text outside code blocks, and isn't defined there. Move the
-definition out of the teacher's section.
+`[label]`, in any case, is in the pupil's text outside code blocks, and isn't defined there. Move
+the definition out of the teacher's section.
 
 ## Limits
 
@@ -161,8 +161,8 @@ These can leak a teacher's notes, with no warning:
 - No teacher's section begins at a heading after a bullet or a `>`, an underlined heading in a list,
   an HTML heading such as `<h2>`, or one with a no-break space before `Teacher:`. Put a blank line
   between an HTML tag and an indented heading.
-- After a comment or a `#` line that's indented four or more spaces too far, right below a paragraph,
-  a later indented heading can be misread. For example, this begins no teacher's section:
+- After a comment or a `#` line that's indented four or more spaces too far, right below a
+  paragraph, a later indented heading can be misread. For example, this begins no teacher's section:
 
   ```markdown
   - a
@@ -203,13 +203,13 @@ These can make a refusal or a mismatch surprising:
 
 - `--pupil` is refused if a teacher's snippets leave any file changed before a pupil's step, even a
   file that the pupil never opens.
-- When a mismatch says that some code "matches at both lines", it means the unchanged lines. A removed
-  line between them may be at only one of the two places.
+- When a mismatch says that some code "matches at both lines", it means the unchanged lines. A
+  removed line between them may be at only one of the two places.
 
 ## What's proved, and what's only tested
 
-A rule that's *proved* has been shown by the compiler to hold for every lesson and starter. One that's
-*tested* has only been tried on examples, some written by hand and many generated.
+A rule that's *proved* has been shown by the compiler to hold for every lesson and starter. One
+that's *tested* has only been tried on examples, some written by hand and many generated.
 
 The proofs begin once addup has found a lesson's headings and snippets, and end before anything is
 printed or saved. It isn't proved that addup never crashes.
@@ -218,16 +218,18 @@ printed or saved. It isn't proved that addup never crashes.
 
 These rules are about following the snippets:
 
-- A snippet has just the lines between its fences, less the margin of any list or quote that it's in.
+- A snippet has just the lines between its fences, less the margin of any list or quote that it's
+  in.
 - Each of those lines is read as its mark and then exactly its code, white space included. None is
   dropped, and each `...` ends a part. Reading fails exactly when a line has no mark.
 - A snippet applies exactly when it has one place, its unchanged lines match nowhere else, and the
   lines that it removes are there.
-- Applying it makes the marked changes at that place, and leaves every other line and file as it was.
-- Each file of a checkpoint is whole: it's the starter's file, changed by each of its own snippets so
-  far, in order.
-- Every line of such a file came in that starter file, or is a `+` line for that file in that step or
-  an earlier one.
+- Applying it makes the marked changes at that place, and leaves every other line and file as it
+  was.
+- Each file of a checkpoint is whole: it's the starter's file, changed by each of its own snippets
+  so far, in order.
+- Every line of such a file came in that starter file, or is a `+` line for that file in that step
+  or an earlier one.
 - A mismatch is at the first snippet that doesn't apply, or that has a line with no mark.
 - A step is unverified exactly when an earlier one has a mismatch, and then it has no checkpoint.
 
@@ -236,8 +238,8 @@ These are about what addup adds to a lesson:
 - Each snippet in a printed step is given a hint, a mismatch or an unverified mark, its own or its
   step's. After a mismatch, it's given an unverified mark.
 - The facts behind a hint are right: the line numbers, the line above each change, the lines to
-  delete, and whether a change is at the very end. A pupil who makes those changes in order types just
-  the added lines, and gets the next program.
+  delete, and whether a change is at the very end. A pupil who makes those changes in order types
+  just the added lines, and gets the next program.
 - Putting in the hints, marks and checkpoints doesn't lose, change or reorder your own lines.
 - When a part of a snippet matches, but not below the parts before it, addup blames their order
   exactly if every part is in the file, with its removed lines. The part is then at the line that
@@ -250,7 +252,8 @@ These are about the pupil's copy:
   checkpoint, or the starter if there's none.
 - If there's no such step, every line of code in a pupil's checkpoint came in that starter file, or
   is a `+` line for that file in one of the pupil's steps so far.
-- A file counts as named from the first of the pupil's steps that has a snippet for it, and no sooner.
+- A file counts as named from the first of the pupil's steps that has a snippet for it, and no
+  sooner.
 
 These are about saving:
 
@@ -260,27 +263,27 @@ These are about saving:
 
 ### Only tested
 
-- **Finding the headings and snippets** is only tested, and so is whether a pupil would see them. The
-  tests generate lessons with illustrations and HTML in nested lists and quotes, but none compares
-  addup with a Markdown renderer.
+- **Finding the headings and snippets** is only tested, and so is whether a pupil would see them.
+  The tests generate lessons with illustrations and HTML in nested lists and quotes, but none
+  compares addup with a Markdown renderer.
 - **Telling which headings are the teacher's,** and each heading's level, is only tested. A misread
   heading can leave the teacher's notes in, so read the pupil's copy before you give it out.
-- **Refusals** are only tested. That covers unclear labels, rows of `~` in HTML, printed checkpoints,
-  bad or clashing names, links' definitions that the pupil would lose, and stopping `--pupil` once
-  addup has noticed that a step builds on a teacher's change.
+- **Refusals** are only tested. That covers unclear labels, rows of `~` in HTML, printed
+  checkpoints, bad or clashing names, links' definitions that the pupil would lose, and stopping
+  `--pupil` once addup has noticed that a step builds on a teacher's change.
 - **The printed lesson** is compared with what a second, slow version of the rules expects, for
-  generated lessons of one file, of several files and with teacher's sections. That checks which file
-  a snippet is for, that each hint, mark and checkpoint is in its place, that a checkpoint shows its
-  step's files, that nothing is cut without `--pupil`, and that the teacher's hints and checkpoints
-  are cut with it.
+  generated lessons of one file, of several files and with teacher's sections. That checks which
+  file a snippet is for, that each hint, mark and checkpoint is in its place, that a checkpoint
+  shows its step's files, that nothing is cut without `--pupil`, and that the teacher's hints and
+  checkpoints are cut with it.
 - **The wording of hints** is tried by a simulated pupil, who follows them and checks each number,
   quoted line and indentation.
-- **The wording of mismatches** is tried on examples. For generated ones, the tests look up each line
-  of the program that the explanation gives.
+- **The wording of mismatches** is tried on examples. For generated ones, the tests look up each
+  line of the program that the explanation gives.
 - **Saving** is tested to give every verified, printed step a folder with its own checkpoint and all
-  the files named so far. It's also tried with two runs at once, and with simulated kills, power cuts
-  and disk failures. As addup runs, its limits in package.stet deny any write outside `--save`'s
-  folder.
+  the files named so far. It's also tried with two runs at once, and with simulated kills, power
+  cuts and disk failures. As addup runs, its limits in package.stet deny any write outside
+  `--save`'s folder.
 - **Reading the files, the options, the exit codes and `--checkpoint`** are tried on examples.
 
 ## Working on addup
